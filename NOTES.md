@@ -1,0 +1,13 @@
+# Notes
+
+## Open questions about the spec
+- **Is a repeated number with different contents refused if the first attempt was lost in a crash?** It can't be without a second write for each request, made before the request runs. We chose one write. The lost attempt changed nothing, so the number still takes effect only once.
+- **When does an acknowledgment or an expiry count?** We chose: once its record has been saved and applied. If it counted sooner, a crash could undo a refusal, and a request that was refused could still run.
+
+## Rules that must always hold
+1. Once my request's result has been saved, it's never cleared to run again, even after a crash. A retry gets that same result.
+2. While my request is running, its duplicates wait, and each is handed back exactly once when the attempt ends.
+3. If I repeat a number with different contents, I'm refused, and never get the other request's result.
+4. My result is kept until I acknowledge it or my session expires.
+5. Once my result has been discarded, my retries of it are refused for good.
+6. My client never uses a number twice, and never acknowledges a request that it still awaits.
