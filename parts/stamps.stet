@@ -1,0 +1,30 @@
+// What a client sends to a server.
+part of runonce
+
+// Counts a server's sessions, from 1.
+pub type Serial = Int where it >= 1
+
+// Counts a session's requests, from 1.
+pub type Sequence = Int where it >= 1
+
+// The serial lets a server remember any run of expired sessions as one range. The token is random,
+// so that a client can't guess another's session, or be taken for a client of another server.
+pub data SessionId { serial: Serial, token: [u8; 16] }
+
+pub SessionId is Ordered
+pub SessionId is Bytes, Json
+
+// Names a request, and is the same in each of its retries.
+pub data RequestId { session: SessionId, sequence: Sequence }
+
+pub RequestId is Bytes, Json
+
+// Goes with each request. It also acknowledges every request below `lowest_awaited`.
+pub data Stamp { id: RequestId, lowest_awaited: Sequence } where lowest_awaited <= id.sequence
+
+pub Stamp is Bytes, Json
+
+// Says that a client is still there, and is done with every request below `lowest_awaited`.
+pub data Acknowledgment { session: SessionId, lowest_awaited: Sequence }
+
+pub Acknowledgment is Bytes, Json
