@@ -6,8 +6,9 @@
 
 pub module
 
-part parts/stamps, parts/client
+part parts/stamps, parts/client, parts/records, parts/server
 
 import bytes { Bytes }
 import json { Json }
+import sha256
 import sorted { SortedMap }

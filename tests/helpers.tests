@@ -1,0 +1,53 @@
+import bytes
+import runonce { Attempt, Record, RequestId, Sequence, Server, SessionId, Stamp }
+
+// A server, and the records that it has saved, which are all that survives a crash.
+pub type Host { pub server: Server<Text, Int>, pub disk: List<List<u8>> = [] }
+
+pub fn Host.new() -> Host { Host { server: Server.new() } }
+
+pub fn Host.save(edit self, record: Record<Text>) { @disk.push(bytes.encode(record)) }
+
+pub fn Host.commit(edit self, record: Record<Text>) -> List<Int> {
+  @save(record)
+  @server.apply(record)
+}
+
+pub fn Host.crash(edit self) {
+  @server = Server.new()
+  for saved in @disk {
+    record = bytes.try_decode<Record<Text>>(saved) else panic("a record didn't read back")
+    _ = @server.apply(record)
+  }
+}
+
+pub fn Host.open(edit self) -> SessionId {
+  (id, record) = @server.open_session(Random.bytes(16))
+  _ = @commit(record)
+  id
+}
+
+// Sends a request, and describes the decision. A request that's cleared is left running.
+pub fn Host.ask(edit self, stamp: Stamp, contents: Str, waiter: Int = 0) -> Text {
+  match @server.begin(stamp, contents, waiter) {
+    :execute(_) => "execute"
+    :wait => "wait"
+    :replay(reply) => "replay {reply}"
+    :refuse(refusal) => "refuse {refusal.name}"
+  }
+}
+
+// Sends a request that has to be cleared.
+pub fn Host.start(edit self, stamp: Stamp, contents: Str) -> Attempt {
+  :execute(attempt) = @server.begin(stamp, contents, 0) else panic("the request wasn't cleared")
+  attempt
+}
+
+pub fn Host.run(edit self, stamp: Stamp, contents: Str, take reply: Text) {
+  attempt = @start(stamp, contents)
+  _ = @commit(attempt.record(reply))
+}
+
+pub fn stamp(session: SessionId, sequence: Sequence, lowest_awaited: Sequence = 1) -> Stamp {
+  Stamp { id: RequestId { session, sequence }, lowest_awaited }
+}
