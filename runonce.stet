@@ -6,7 +6,7 @@
 
 pub module
 
-part parts/stamps, parts/client, parts/records, parts/server
+part parts/stamps, parts/client, parts/records, parts/server, parts/session
 
 import bytes { Bytes }
 import json { Json }

@@ -8,7 +8,10 @@ pub type Digest = [u8; 32]
 pub data Outcome<Reply: Owned> { digest: Digest, reply: Reply }
 
 // A change to what a server has to remember. Save it, and only then pass it to `Server.apply`.
-pub type Record<Reply: Owned> = opened(SessionId) | completed(Stamp, Outcome<Reply>)
+pub type Record<Reply: Owned> =
+  | opened(SessionId)
+  | completed(Stamp, Outcome<Reply>)
+  | acknowledged(Acknowledgment)
 
 pub Record<Reply: Owned + Bytes<For>> is Bytes
 pub Record<Reply: Owned + Json> is Json

@@ -10,14 +10,6 @@ pub unique type Server<Reply: Owned + Copy, Waiter: Owned> {
 }
   claim @sessions.is_valid()
 
-type Session<Reply: Owned> {
-  results: SortedMap<Sequence, Outcome<Reply>>,
-
-  // Requests whose attempts saved nothing. They may run again, but only with the same contents.
-  abandoned: SortedMap<Sequence, Digest>,
-}
-  claim @results.is_valid() and @abandoned.is_valid()
-
 type Running<Waiter: Owned> { digest: Digest, parked: List<Waiter> }
 
 pub unique type Decision<Reply: Owned> =
@@ -26,7 +18,8 @@ pub unique type Decision<Reply: Owned> =
   | replay(Reply)  // Answer with this saved result.
   | refuse(Refusal)
 
-pub type Refusal = different_contents | unknown_session
+// A refusal doesn't say whether an earlier attempt took effect.
+pub type Refusal = different_contents | acknowledged | unknown_session
 
 pub Refusal is Bytes, Json
 
@@ -34,6 +27,7 @@ Refusal is Shown {
   fn text(self) -> Text {
     match self {
       :different_contents => "the request's number was already used for different contents"
+      :acknowledged => "the request was already acknowledged"
       :unknown_session => "the session is unknown"
     }
   }
@@ -82,6 +76,7 @@ pub fn Server.begin(
   }
 
   session = @sessions.get(id.session) else return :refuse(:unknown_session)
+  if id.sequence < session.lowest_awaited { return :refuse(:acknowledged) }
   if session.results.get(id.sequence) is some(outcome) {
     if outcome.digest != digest { return :refuse(:different_contents) }
     return :replay(outcome.reply)
@@ -95,6 +90,14 @@ pub fn Server.begin(
   :execute(Attempt { stamp, digest })
 }
 
+// Takes an acknowledgment that came without a request. Returns a record to save and apply, unless
+// it acknowledges nothing new.
+pub fn Server.keep_alive(self, acknowledgment: Acknowledgment) -> Record<Reply>? fails Refusal {
+  session = @sessions.get(acknowledgment.session) else fail :unknown_session
+  if acknowledgment.lowest_awaited <= session.lowest_awaited { return none }
+  :acknowledged(acknowledgment)
+}
+
 // Takes in a record that has been saved. If it holds a request's result, this returns the waiters
 // that were parked on that request, oldest first, for you to answer with the same result.
 pub fn Server.apply(edit self, take record: Record<Reply>) -> List<Waiter> {
@@ -106,10 +109,19 @@ pub fn Server.apply(edit self, take record: Record<Reply>) -> List<Waiter> {
     :completed(stamp, outcome) => {
       @admit(stamp.id.session)
       if edit @sessions.get(stamp.id.session) is some(session) {
-        _ = session.results.put(stamp.id.sequence, outcome)
+        session.acknowledge(stamp.lowest_awaited)
+        session.complete(stamp.id.sequence, outcome)
       }
 
       @release(stamp.id)
+    }
+    :acknowledged(acknowledgment) => {
+      @admit(acknowledgment.session)
+      if edit @sessions.get(acknowledgment.session) is some(session) {
+        session.acknowledge(acknowledgment.lowest_awaited)
+      }
+
+      []
     }
   }
 }
@@ -121,18 +133,22 @@ pub fn Server.apply(edit self, take record: Record<Reply>) -> List<Waiter> {
 pub fn Server.abandon(edit self, take attempt: Attempt) -> List<Waiter> {
   id = attempt.stamp.id
   if edit @sessions.get(id.session) is some(session) {
-    _ = session.abandoned.put(id.sequence, attempt.digest)
+    session.abandon(id.sequence, attempt.digest)
   }
 
   @release(id)
 }
 
+// Returns how many results are being kept for a session, such as for a quota of your own.
+pub fn Server.result_count(self, id: SessionId) -> Size {
+  session = @sessions.get(id) else return 0
+  session.results.size
+}
+
 // Any of a session's records shows that it was opened, so they can be applied in any order.
 fn Server.admit(edit self, id: SessionId) {
   @last_serial = max(@last_serial, id.serial)
-  if not @sessions.has(id) {
-    _ = @sessions.put(id, Session { results: SortedMap.new(), abandoned: SortedMap.new() })
-  }
+  if not @sessions.has(id) { _ = @sessions.put(id, Session.new()) }
 }
 
 fn Server.release(edit self, id: RequestId) -> List<Waiter> {

@@ -1,0 +1,34 @@
+// What a server keeps for one session.
+part of runonce
+
+type Session<Reply: Owned> {
+  lowest_awaited: Sequence,
+  results: SortedMap<Sequence, Outcome<Reply>>,
+
+  // Requests whose attempts saved nothing. They may run again, but only with the same contents.
+  abandoned: SortedMap<Sequence, Digest>,
+}
+  claim @results.is_valid() and @abandoned.is_valid()
+
+fn Session.new() -> Session<Reply> {
+  Session { lowest_awaited: 1, results: SortedMap.new(), abandoned: SortedMap.new() }
+}
+
+// A client may give up on a request while it runs, and then its result isn't kept.
+fn Session.complete(edit self, sequence: Sequence, take outcome: Outcome<Reply>) {
+  if sequence >= @lowest_awaited and not @results.has(sequence) {
+    _ = @results.put(sequence, outcome)
+  }
+}
+
+fn Session.abandon(edit self, sequence: Sequence, digest: Digest) {
+  if sequence >= @lowest_awaited { _ = @abandoned.put(sequence, digest) }
+}
+
+// Acknowledgments can arrive out of order, and a late one mustn't reopen any request.
+fn Session.acknowledge(edit self, lowest_awaited: Sequence) {
+  if lowest_awaited <= @lowest_awaited { return }
+  @results.remove_range(@lowest_awaited, lowest_awaited)
+  @abandoned.remove_range(@lowest_awaited, lowest_awaited)
+  @lowest_awaited = lowest_awaited
+}
