@@ -12,3 +12,4 @@ import bytes { Bytes }
 import json { Json }
 import sha256
 import sorted { SortedMap }
+import ./spans { SpanSet }

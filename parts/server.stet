@@ -4,8 +4,12 @@ part of runonce
 // A `Reply` is your result for a request. A `Waiter` is whatever lets you answer a caller later,
 // such as a connection's id. A Server is unique because a copy would clear the same requests again.
 pub unique type Server<Reply: Owned + Copy, Waiter: Owned> {
+  pub readonly lease: Duration,
   last_serial: Int where it >= 0,
   sessions: SortedMap<SessionId, Session<Reply>>,
+  expired: SpanSet,
+
+  // An attempt can outlast its session, and its waiters still have to be handed back.
   running: Map<RequestId, Running<Waiter>>,
 }
   claim @sessions.is_valid()
@@ -19,7 +23,7 @@ pub unique type Decision<Reply: Owned> =
   | refuse(Refusal)
 
 // A refusal doesn't say whether an earlier attempt took effect.
-pub type Refusal = different_contents | acknowledged | unknown_session
+pub type Refusal = different_contents | acknowledged | expired | unknown_session
 
 pub Refusal is Bytes, Json
 
@@ -28,6 +32,7 @@ Refusal is Shown {
     match self {
       :different_contents => "the request's number was already used for different contents"
       :acknowledged => "the request was already acknowledged"
+      :expired => "the session has expired"
       :unknown_session => "the session is unknown"
     }
   }
@@ -42,9 +47,18 @@ pub fn Attempt.record<Reply: Owned>(self, take reply: Reply) -> Record<Reply> {
   :completed(@stamp, Outcome { digest: @digest, reply })
 }
 
-// After a restart, `apply` every saved record before you call anything else.
-pub fn Server.new() -> Server<Reply, Waiter> {
-  Server { last_serial: 0, sessions: SortedMap.new(), running: Map() }
+// A session may expire once nothing has been heard of it for `lease`. After a restart, `apply`
+// every saved record before you call anything else.
+pub fn Server.new(lease: Duration) -> Server<Reply, Waiter> {
+  require lease > 0s
+
+  Server {
+    lease,
+    last_serial: 0,
+    sessions: SortedMap.new(),
+    expired: SpanSet.new(),
+    running: Map(),
+  }
 }
 
 // Makes a session's id from 16 fresh random bytes, such as `Random.bytes(16)`. Save and apply the
@@ -66,16 +80,18 @@ pub fn Server.begin(
   stamp: Stamp,
   contents: [u8],
   take waiter: Waiter,
+  now: MonotonicTime,
 ) -> Decision<Reply> {
   id = stamp.id
   digest = sha256.sha256(contents)
+  @renew(id.session, now)
   if edit @running.get(id) is some(running) {
     if running.digest != digest { return :refuse(:different_contents) }
     running.parked.push(waiter)
     return :wait
   }
 
-  session = @sessions.get(id.session) else return :refuse(:unknown_session)
+  session = @sessions.get(id.session) else return :refuse(@why_missing(id.session))
   if id.sequence < session.lowest_awaited { return :refuse(:acknowledged) }
   if session.results.get(id.sequence) is some(outcome) {
     if outcome.digest != digest { return :refuse(:different_contents) }
@@ -90,40 +106,52 @@ pub fn Server.begin(
   :execute(Attempt { stamp, digest })
 }
 
-// Takes an acknowledgment that came without a request. Returns a record to save and apply, unless
-// it acknowledges nothing new.
-pub fn Server.keep_alive(self, acknowledgment: Acknowledgment) -> Record<Reply>? fails Refusal {
-  session = @sessions.get(acknowledgment.session) else fail :unknown_session
+// Renews a session's lease. Returns a record to save and apply, unless nothing new is acknowledged.
+pub fn Server.keep_alive(
+  edit self,
+  acknowledgment: Acknowledgment,
+  now: MonotonicTime,
+) -> Record<Reply>? fails Refusal {
+  id = acknowledgment.session
+  @renew(id, now)
+  session = @sessions.get(id) else fail @why_missing(id)
   if acknowledgment.lowest_awaited <= session.lowest_awaited { return none }
   :acknowledged(acknowledgment)
 }
 
-// Takes in a record that has been saved. If it holds a request's result, this returns the waiters
-// that were parked on that request, oldest first, for you to answer with the same result.
-pub fn Server.apply(edit self, take record: Record<Reply>) -> List<Waiter> {
-  match take record {
-    :opened(id) => {
-      @admit(id)
-      []
-    }
-    :completed(stamp, outcome) => {
-      @admit(stamp.id.session)
-      if edit @sessions.get(stamp.id.session) is some(session) {
-        session.acknowledge(stamp.lowest_awaited)
-        session.complete(stamp.id.sequence, outcome)
-      }
-
-      @release(stamp.id)
-    }
-    :acknowledged(acknowledgment) => {
-      @admit(acknowledgment.session)
-      if edit @sessions.get(acknowledgment.session) is some(session) {
-        session.acknowledge(acknowledgment.lowest_awaited)
-      }
-
-      []
+// Returns records that expire the sessions whose leases have run out. Nothing changes until you
+// save and apply them. It looks at every session, so call it from a timer and not for each request.
+pub fn Server.expiry_records(self, now: MonotonicTime) -> List<Record<Reply>> {
+  var lapsed = SpanSet.new()
+  for entry in @sessions.iter() {
+    if now - entry.value.renewed_at >= @lease {
+      lapsed.add(Span { first: entry.key.serial, last: entry.key.serial })
     }
   }
+
+  lapsed.spans().map(span => :expired(span))
+}
+
+// Takes in a record that has been saved, just now or before a restart. Records may come in any
+// order, and more than once. If this one holds a request's result, it returns the waiters that were
+// parked on that request, oldest first, for you to answer with the same result.
+pub fn Server.apply(edit self, take record: Record<Reply>, now: MonotonicTime) -> List<Waiter> {
+  match take record {
+    :opened(id) => @admit(id, now)
+    :completed(stamp, outcome) => {
+      @admit(stamp.id.session, now)
+      @acknowledge(stamp.id.session, stamp.lowest_awaited)
+      @complete(stamp.id, outcome)
+      return @release(stamp.id)
+    }
+    :acknowledged(acknowledgment) => {
+      @admit(acknowledgment.session, now)
+      @acknowledge(acknowledgment.session, acknowledgment.lowest_awaited)
+    }
+    :expired(span) => @expire(span)
+  }
+
+  []
 }
 
 // Ends an attempt that certainly saved nothing, so that a retry may run. Returns the waiters that
@@ -139,6 +167,8 @@ pub fn Server.abandon(edit self, take attempt: Attempt) -> List<Waiter> {
   @release(id)
 }
 
+pub fn Server.session_count(self) -> Size { @sessions.size }
+
 // Returns how many results are being kept for a session, such as for a quota of your own.
 pub fn Server.result_count(self, id: SessionId) -> Size {
   session = @sessions.get(id) else return 0
@@ -146,9 +176,38 @@ pub fn Server.result_count(self, id: SessionId) -> Size {
 }
 
 // Any of a session's records shows that it was opened, so they can be applied in any order.
-fn Server.admit(edit self, id: SessionId) {
+fn Server.admit(edit self, id: SessionId, now: MonotonicTime) {
   @last_serial = max(@last_serial, id.serial)
-  if not @sessions.has(id) { _ = @sessions.put(id, Session.new()) }
+  if @sessions.has(id) {
+    @renew(id, now)
+  } else if not @expired.has(id.serial) {
+    _ = @sessions.put(id, Session.new(now))
+  }
+}
+
+fn Server.renew(edit self, id: SessionId, now: MonotonicTime) {
+  if edit @sessions.get(id) is some(session) { session.renew(now) }
+}
+
+fn Server.acknowledge(edit self, id: SessionId, lowest_awaited: Sequence) {
+  if edit @sessions.get(id) is some(session) { session.acknowledge(lowest_awaited) }
+}
+
+fn Server.complete(edit self, id: RequestId, take outcome: Outcome<Reply>) {
+  if edit @sessions.get(id.session) is some(session) { session.complete(id.sequence, outcome) }
+}
+
+fn Server.expire(edit self, span: Span) {
+  lowest = SessionId { serial: span.first, token: [0; 16] }
+  highest = SessionId { serial: span.last, token: [255; 16] }
+  @sessions.remove_range(lowest, highest)
+  _ = @sessions.remove(highest)
+  @expired.add(span)
+  @last_serial = max(@last_serial, span.last)
+}
+
+fn Server.why_missing(self, id: SessionId) -> Refusal {
+  if @expired.has(id.serial) { :expired } else { :unknown_session }
 }
 
 fn Server.release(edit self, id: RequestId) -> List<Waiter> {

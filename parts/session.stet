@@ -2,6 +2,7 @@
 part of runonce
 
 type Session<Reply: Owned> {
+  renewed_at: MonotonicTime,
   lowest_awaited: Sequence,
   results: SortedMap<Sequence, Outcome<Reply>>,
 
@@ -10,9 +11,17 @@ type Session<Reply: Owned> {
 }
   claim @results.is_valid() and @abandoned.is_valid()
 
-fn Session.new() -> Session<Reply> {
-  Session { lowest_awaited: 1, results: SortedMap.new(), abandoned: SortedMap.new() }
+fn Session.new(now: MonotonicTime) -> Session<Reply> {
+  Session {
+    renewed_at: now,
+    lowest_awaited: 1,
+    results: SortedMap.new(),
+    abandoned: SortedMap.new(),
+  }
 }
+
+// Tasks may pass their times out of order, and an earlier one mustn't shorten the lease.
+fn Session.renew(edit self, now: MonotonicTime) { @renewed_at = max(@renewed_at, now) }
 
 // A client may give up on a request while it runs, and then its result isn't kept.
 fn Session.complete(edit self, sequence: Sequence, take outcome: Outcome<Reply>) {

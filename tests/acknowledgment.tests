@@ -18,13 +18,14 @@ test "an acknowledgment counts once it's applied, and needs no second record" {
   ann = host.open()
   host.run(stamp(ann, 1), "a", "one")
   acknowledgment = Acknowledgment { session: ann, lowest_awaited: 2 }
-  record = host.server.keep_alive(acknowledgment) else panic("there was no record")
+  record =
+    host.server.keep_alive(acknowledgment, Clock.monotonic()) else panic("there was no record")
   expect host.ask(stamp(ann, 1), "a") == "replay one"
 
   _ = host.commit(record)
   expect host.ask(stamp(ann, 1), "a") == "refuse acknowledged"
   expect host.server.result_count(ann) == 0
-  expect host.server.keep_alive(acknowledgment) is none
+  expect host.server.keep_alive(acknowledgment, Clock.monotonic()) is none
 }
 
 test "a request that's acknowledged while it runs hands back its waiters, and stays closed" {

@@ -1,23 +1,26 @@
 import bytes
 import runonce { Attempt, Record, RequestId, Sequence, Server, SessionId, Stamp }
+import tasks
+
+pub const lease = 60s
 
 // A server, and the records that it has saved, which are all that survives a crash.
 pub type Host { pub server: Server<Text, Int>, pub disk: List<List<u8>> = [] }
 
-pub fn Host.new() -> Host { Host { server: Server.new() } }
+pub fn Host.new() -> Host { Host { server: Server.new(lease) } }
 
 pub fn Host.save(edit self, record: Record<Text>) { @disk.push(bytes.encode(record)) }
 
 pub fn Host.commit(edit self, record: Record<Text>) -> List<Int> {
   @save(record)
-  @server.apply(record)
+  @server.apply(record, Clock.monotonic())
 }
 
 pub fn Host.crash(edit self) {
-  @server = Server.new()
+  @server = Server.new(lease)
   for saved in @disk {
     record = bytes.try_decode<Record<Text>>(saved) else panic("a record didn't read back")
-    _ = @server.apply(record)
+    _ = @server.apply(record, Clock.monotonic())
   }
 }
 
@@ -27,9 +30,14 @@ pub fn Host.open(edit self) -> SessionId {
   id
 }
 
+pub fn Host.sweep(edit self) {
+  records = @server.expiry_records(Clock.monotonic())
+  for record in records { _ = @commit(record) }
+}
+
 // Sends a request, and describes the decision. A request that's cleared is left running.
 pub fn Host.ask(edit self, stamp: Stamp, contents: Str, waiter: Int = 0) -> Text {
-  match @server.begin(stamp, contents, waiter) {
+  match @server.begin(stamp, contents, waiter, Clock.monotonic()) {
     :execute(_) => "execute"
     :wait => "wait"
     :replay(reply) => "replay {reply}"
@@ -39,7 +47,8 @@ pub fn Host.ask(edit self, stamp: Stamp, contents: Str, waiter: Int = 0) -> Text
 
 // Sends a request that has to be cleared.
 pub fn Host.start(edit self, stamp: Stamp, contents: Str) -> Attempt {
-  :execute(attempt) = @server.begin(stamp, contents, 0) else panic("the request wasn't cleared")
+  :execute(attempt) =
+    @server.begin(stamp, contents, 0, Clock.monotonic()) else panic("the request wasn't cleared")
   attempt
 }
 
@@ -47,6 +56,8 @@ pub fn Host.run(edit self, stamp: Stamp, contents: Str, take reply: Text) {
   attempt = @start(stamp, contents)
   _ = @commit(attempt.record(reply))
 }
+
+pub fn pass(time: Duration) { _ = tasks.sleep(time) }
 
 pub fn stamp(session: SessionId, sequence: Sequence, lowest_awaited: Sequence = 1) -> Stamp {
   Stamp { id: RequestId { session, sequence }, lowest_awaited }
