@@ -167,6 +167,16 @@ pub fn Server.abandon(edit self, take attempt: Attempt) -> List<Waiter> {
   @release(id)
 }
 
+// Returns records that can replace all those applied so far. Once they're saved, the old ones can
+// be deleted in any order.
+//
+// Careful: keep any record that has been saved but not yet applied, since this leaves it out.
+pub fn Server.snapshot(self) -> List<Record<Reply>> {
+  var records: List<Record<Reply>> = @expired.spans().map(span => :expired(span))
+  for entry in @sessions.iter() { entry.value.add_records(entry.key, edit records) }
+  records
+}
+
 pub fn Server.session_count(self) -> Size { @sessions.size }
 
 // Returns how many results are being kept for a session, such as for a quota of your own.

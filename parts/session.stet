@@ -41,3 +41,16 @@ fn Session.acknowledge(edit self, lowest_awaited: Sequence) {
   @abandoned.remove_range(@lowest_awaited, lowest_awaited)
   @lowest_awaited = lowest_awaited
 }
+
+// Adds the records that rebuild this session.
+fn Session.add_records<Reply: Owned + Copy>(
+  self,
+  session: SessionId,
+  edit records: List<Record<Reply>>,
+) {
+  records.push(:acknowledged(Acknowledgment { session, lowest_awaited: @lowest_awaited }))
+  for entry in @results.iter() {
+    id = RequestId { session, sequence: entry.key }
+    records.push(:completed(Stamp { id, lowest_awaited: @lowest_awaited }, entry.value))
+  }
+}

@@ -35,6 +35,10 @@ pub fn Host.sweep(edit self) {
   for record in records { _ = @commit(record) }
 }
 
+pub fn Host.compact(edit self) {
+  @disk = @server.snapshot().map(record => bytes.encode(record))
+}
+
 // Sends a request, and describes the decision. A request that's cleared is left running.
 pub fn Host.ask(edit self, stamp: Stamp, contents: Str, waiter: Int = 0) -> Text {
   match @server.begin(stamp, contents, waiter, Clock.monotonic()) {
