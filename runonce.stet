@@ -6,10 +6,11 @@
 
 pub module
 
-part parts/stamps, parts/client, parts/records, parts/server, parts/session
+part parts/stamps, parts/client, parts/records, parts/server, parts/session, parts/terms
 
 import bytes { Bytes }
 import json { Json }
 import sha256
 import sorted { SortedMap }
+import ./key_ranges
 import ./spans { SpanSet }

@@ -1,8 +1,6 @@
 // What a server gives you to save.
 part of runonce
 
-pub type Positive = spans.Positive
-
 // The SHA-256 of a request's contents.
 pub type Digest = [u8; 32]
 

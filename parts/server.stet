@@ -13,6 +13,14 @@ pub unique type Server<Reply: Owned + Copy, Waiter: Owned> {
   running: Map<RequestId, Running<Waiter>>,
 }
   claim @sessions.is_valid()
+  claim every id: SessionId {
+    if @sessions.value_of(id) is not none { not @expired.covers(id.serial) }
+  }
+  claim every id, _ in @running {
+    if @sessions.value_of(id.session) is some(session) {
+      session.results.value_of(id.sequence) is none
+    }
+  }
 
 type Running<Waiter: Owned> { digest: Digest, parked: List<Waiter> }
 
@@ -44,6 +52,11 @@ pub unique type Attempt { pub readonly stamp: Stamp, pub readonly digest: Digest
 
 // Returns the record to save in the same transaction as the request's own changes.
 pub fn Attempt.record<Reply: Owned>(self, take reply: Reply) -> Record<Reply> {
+  claim result is :completed(stamp, outcome)
+    and stamp == @stamp
+    and outcome.digest == @digest
+    and identical(outcome.reply, old reply)
+
   :completed(@stamp, Outcome { digest: @digest, reply })
 }
 
@@ -51,6 +64,9 @@ pub fn Attempt.record<Reply: Owned>(self, take reply: Reply) -> Record<Reply> {
 // every saved record before you call anything else.
 pub fn Server.new(lease: Duration) -> Server<Reply, Waiter> {
   require lease > 0s
+  claim every id: RequestId {
+    not result.is_settled(id) and result.running_digest(id) is none
+  }
 
   Server {
     lease,
@@ -65,6 +81,8 @@ pub fn Server.new(lease: Duration) -> Server<Reply, Waiter> {
 // record before you give the id to the client.
 pub fn Server.open_session(edit self, random: [u8]) -> (SessionId, Record<Reply>) {
   require random.size == 16
+  claim @has_same_results(old self)
+  claim every id: RequestId { @has_same_attempt(old self, id) }
 
   var token: [u8; 16] = [0; 16]
   for at, byte in random { token[at] = byte }
@@ -82,6 +100,30 @@ pub fn Server.begin(
   take waiter: Waiter,
   now: MonotonicTime,
 ) -> Decision<Reply> {
+  spec given = sha256.sha256(contents)
+  spec running_with = (old self).running_digest(stamp.id)
+
+  claim (result is :execute(_))
+    == (running_with is none
+      and (old self).is_open(stamp.id.session)
+      and not (old self).is_settled(stamp.id)
+      and ((old self).abandoned_digest(stamp.id) else given) == given)
+  claim (result is :wait) == (running_with == given)
+  claim (result is :replay(_)) == ((old self).outcome(stamp.id)?.digest == given)
+  claim if result is :replay(reply) { identical(some(reply), (old self).outcome(stamp.id)?.reply) }
+  claim if result is :execute(attempt) { attempt.stamp == stamp and attempt.digest == given }
+  claim @running_digest(stamp.id) == if result is :execute(_) { some(given) } else { running_with }
+  claim identical(
+    @parked(stamp.id),
+    if result is :wait {
+      (old self).parked(stamp.id) + [old waiter]
+    } else {
+      (old self).parked(stamp.id)
+    },
+  )
+  claim every other: RequestId { other == stamp.id or @has_same_attempt(old self, other) }
+  claim @has_same_results(old self)
+
   id = stamp.id
   digest = sha256.sha256(contents)
   @renew(id.session, now)
@@ -112,6 +154,14 @@ pub fn Server.keep_alive(
   acknowledgment: Acknowledgment,
   now: MonotonicTime,
 ) -> Record<Reply>? fails Refusal {
+  claim succeeds == (old self).is_open(acknowledgment.session)
+  claim if succeeds and result is some(record) {
+    record is :acknowledged(sent) and sent == acknowledgment
+  }
+
+  claim @has_same_results(old self)
+  claim every request: RequestId { @has_same_attempt(old self, request) }
+
   id = acknowledgment.session
   @renew(id, now)
   session = @sessions.get(id) else fail @why_missing(id)
@@ -136,13 +186,33 @@ pub fn Server.expiry_records(self, now: MonotonicTime) -> List<Record<Reply>> {
 // order, and more than once. If this one holds a request's result, it returns the waiters that were
 // parked on that request, oldest first, for you to answer with the same result.
 pub fn Server.apply(edit self, take record: Record<Reply>, now: MonotonicTime) -> List<Waiter> {
+  claim every id: RequestId {
+    @is_closed(id) == ((old self).is_closed(id) or (old record).closes(id))
+  }
+
+  claim every id: RequestId {
+    identical(
+      @outcome(id),
+      if @is_closed(id) { none } else { (old self).outcome(id) else (old record).outcome(id) },
+    )
+  }
+
+  claim every id: RequestId {
+    if (old record).outcome(id) is none {
+      @has_same_attempt(old self, id)
+    } else {
+      @running_digest(id) is none and identical(result, (old self).parked(id))
+    }
+  }
+
+  claim (old record) is :completed(_, _) or result.is_empty()
+
   match take record {
     :opened(id) => @admit(id, now)
     :completed(stamp, outcome) => {
       @admit(stamp.id.session, now)
       @acknowledge(stamp.id.session, stamp.lowest_awaited)
-      @complete(stamp.id, outcome)
-      return @release(stamp.id)
+      return @complete(stamp.id, outcome)
     }
     :acknowledged(acknowledgment) => {
       @admit(acknowledgment.session, now)
@@ -159,6 +229,12 @@ pub fn Server.apply(edit self, take record: Record<Reply>, now: MonotonicTime) -
 //
 // Careful: a save that timed out may still have worked. Don't abandon it until you know.
 pub fn Server.abandon(edit self, take attempt: Attempt) -> List<Waiter> {
+  spec ended = old attempt.stamp.id
+
+  claim @running_digest(ended) is none and identical(result, (old self).parked(ended))
+  claim every other: RequestId { other == ended or @has_same_attempt(old self, other) }
+  claim @has_same_results(old self)
+
   id = attempt.stamp.id
   if edit @sessions.get(id.session) is some(session) {
     session.abandon(id.sequence, attempt.digest)
@@ -187,6 +263,9 @@ pub fn Server.result_count(self, id: SessionId) -> Size {
 
 // Any of a session's records shows that it was opened, so they can be applied in any order.
 fn Server.admit(edit self, id: SessionId, now: MonotonicTime) {
+  claim @has_same_results(old self)
+  claim @is_open(id) or @expired.covers(id.serial)
+
   @last_serial = max(@last_serial, id.serial)
   if @sessions.has(id) {
     @renew(id, now)
@@ -200,17 +279,43 @@ fn Server.renew(edit self, id: SessionId, now: MonotonicTime) {
 }
 
 fn Server.acknowledge(edit self, id: SessionId, lowest_awaited: Sequence) {
+  claim every request: RequestId {
+    @is_closed(request)
+      == ((old self).is_closed(request)
+        or (@is_open(id) and request.session == id and request.sequence < lowest_awaited))
+  }
+
+  claim @lost_only_closed_results(old self)
+  claim @is_open(id) == (old self).is_open(id)
+
   if edit @sessions.get(id) is some(session) { session.acknowledge(lowest_awaited) }
 }
 
-fn Server.complete(edit self, id: RequestId, take outcome: Outcome<Reply>) {
+fn Server.complete(edit self, id: RequestId, take outcome: Outcome<Reply>) -> List<Waiter> {
+  claim every other: RequestId { @is_closed(other) == (old self).is_closed(other) }
+  claim every other: RequestId {
+    if other == id and (old self).is_open(id.session) and not (old self).is_settled(id) {
+      identical(@outcome(other), some(old outcome))
+    } else {
+      identical(@outcome(other), (old self).outcome(other))
+    }
+  }
+
+  waiters = @release(id)
   if edit @sessions.get(id.session) is some(session) { session.complete(id.sequence, outcome) }
+  waiters
 }
 
 fn Server.expire(edit self, span: Span) {
+  claim every id: RequestId {
+    @is_closed(id) == ((old self).is_closed(id) or span.covers(id.session.serial))
+  }
+
+  claim @lost_only_closed_results(old self)
+
   lowest = SessionId { serial: span.first, token: [0; 16] }
   highest = SessionId { serial: span.last, token: [255; 16] }
-  @sessions.remove_range(lowest, highest)
+  key_ranges.remove(edit @sessions, lowest, highest)
   _ = @sessions.remove(highest)
   @expired.add(span)
   @last_serial = max(@last_serial, span.last)

@@ -10,6 +10,7 @@ type Session<Reply: Owned> {
   abandoned: SortedMap<Sequence, Digest>,
 }
   claim @results.is_valid() and @abandoned.is_valid()
+  claim every entry in @results.entries() { entry.key >= @lowest_awaited }
 
 fn Session.new(now: MonotonicTime) -> Session<Reply> {
   Session {
@@ -37,8 +38,8 @@ fn Session.abandon(edit self, sequence: Sequence, digest: Digest) {
 // Acknowledgments can arrive out of order, and a late one mustn't reopen any request.
 fn Session.acknowledge(edit self, lowest_awaited: Sequence) {
   if lowest_awaited <= @lowest_awaited { return }
-  @results.remove_range(@lowest_awaited, lowest_awaited)
-  @abandoned.remove_range(@lowest_awaited, lowest_awaited)
+  key_ranges.remove(edit @results, @lowest_awaited, lowest_awaited)
+  key_ranges.remove(edit @abandoned, @lowest_awaited, lowest_awaited)
   @lowest_awaited = lowest_awaited
 }
 

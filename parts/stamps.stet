@@ -2,7 +2,7 @@
 part of runonce
 
 // Counts a server's sessions, from 1.
-pub type Serial = Int where it >= 1
+pub type Serial = spans.Positive
 
 // Counts a session's requests, from 1.
 pub type Sequence = Int where it >= 1

@@ -1,0 +1,66 @@
+// The terms in which the server's claims are written.
+part of runonce
+
+// The result that's being kept for a request.
+pub spec fn Server.outcome(self, id: RequestId) -> Outcome<Reply>? {
+  session = try @sessions.value_of(id.session)
+  session.results.value_of(id.sequence)
+}
+
+// Whether a request has been acknowledged, or its session has expired.
+pub spec fn Server.is_closed(self, id: RequestId) -> Bool {
+  @expired.covers(id.session.serial)
+    or (@sessions.value_of(id.session) is some(session) and id.sequence < session.lowest_awaited)
+}
+
+pub spec fn Server.is_settled(self, id: RequestId) -> Bool {
+  @is_closed(id) or @outcome(id) is not none
+}
+
+pub spec fn Server.is_open(self, session: SessionId) -> Bool {
+  @sessions.value_of(session) is not none
+}
+
+// The digest of a request's contents, if it's running.
+pub spec fn Server.running_digest(self, id: RequestId) -> Digest? { @running.get(id)?.digest }
+
+// The digest of a request's contents, if an attempt at it was abandoned.
+pub spec fn Server.abandoned_digest(self, id: RequestId) -> Digest? {
+  session = try @sessions.value_of(id.session)
+  session.abandoned.value_of(id.sequence)
+}
+
+pub spec fn Server.parked(self, id: RequestId) -> List<Waiter> {
+  running = @running.get(id) else return []
+  running.parked
+}
+
+pub spec fn Server.has_same_results(self, before: Server<Reply, Waiter>) -> Bool {
+  every id: RequestId {
+    @is_closed(id) == before.is_closed(id) and identical(@outcome(id), before.outcome(id))
+  }
+}
+
+spec fn Server.lost_only_closed_results(self, before: Server<Reply, Waiter>) -> Bool {
+  every id: RequestId {
+    identical(@outcome(id), if @is_closed(id) { none } else { before.outcome(id) })
+  }
+}
+
+pub spec fn Server.has_same_attempt(self, before: Server<Reply, Waiter>, id: RequestId) -> Bool {
+  @running_digest(id) == before.running_digest(id) and identical(@parked(id), before.parked(id))
+}
+
+// Whether a record acknowledges a request, or expires its session.
+pub spec fn Record.closes(self, id: RequestId) -> Bool {
+  match self {
+    :opened(_) => false
+    :completed(stamp, _) => stamp.id.session == id.session and id.sequence < stamp.lowest_awaited
+    :acknowledged(sent) => sent.session == id.session and id.sequence < sent.lowest_awaited
+    :expired(span) => span.covers(id.session.serial)
+  }
+}
+
+pub spec fn Record.outcome(self, id: RequestId) -> Outcome<Reply>? {
+  if self is :completed(stamp, outcome) and stamp.id == id { some(outcome) } else { none }
+}
