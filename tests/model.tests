@@ -1,0 +1,162 @@
+// Runs a server beside a model that's written from the spec, with plain lists and no records.
+import random
+import runonce { Acknowledgment, Attempt, RequestId, SessionId }
+import ./helpers { Host, lease, pass, stamp }
+
+type State = running(List<Int>) | abandoned | saved(Text)
+data ModelRequest { id: RequestId, contents: Text, state: State }
+data ModelSession { id: SessionId, idle: Duration = 0s, lowest: Int = 1, is_expired: Bool = false }
+data Model { sessions: List<ModelSession> = [], requests: List<ModelRequest> = [] }
+
+fn Model.session(self, id: SessionId) -> edit ModelSession {
+  @sessions.first_where(session => session.id == id) else panic("no such session")
+}
+
+fn Model.hear(edit self, id: SessionId, lowest: Int) {
+  edit session = @session(id)
+  session.idle = 0s
+  session.lowest = max(session.lowest, lowest)
+}
+
+fn Model.ask(edit self, id: RequestId, contents: Str, waiter: Int) -> Text {
+  @hear(id.session, 1)
+  if not @requests.any(request => request.id == id and request.state is :running(_)) {
+    if @session(id.session).is_expired { return "refuse expired" }
+    if id.sequence < @session(id.session).lowest { return "refuse acknowledged" }
+  }
+
+  edit known = @requests.first_where(request => request.id == id) else {
+    @requests.push(ModelRequest { id, contents, state: :running([]) })
+    return "execute"
+  }
+
+  if known.contents != contents { return "refuse different_contents" }
+  match copy known.state {
+    :saved(reply) => "replay {reply}"
+    :running(waiters) => {
+      known.state = :running(waiters + [waiter])
+      "wait"
+    }
+    :abandoned => {
+      known.state = :running([])
+      "execute"
+    }
+  }
+}
+
+fn Model.end(edit self, id: RequestId, take state: State) -> List<Int> {
+  edit known = @requests.first_where(request => request.id == id) else panic("no such request")
+  :running(waiters) = replace(edit known.state, state) else panic("it wasn't running")
+  waiters
+}
+
+type World {
+  rng: random.Rng,
+  host: Host,
+  model: Model = Model {},
+  attempts: List<Attempt> = [],
+  step: Int = 0,
+}
+
+// Picks among the latest few sessions, so that steps often meet.
+fn World.pick_session(edit self) -> SessionId {
+  latest = @model.sessions.last_items(3)
+  latest[@rng.below(latest.size)].id
+}
+
+fn World.open(edit self) { @model.sessions.push(ModelSession { id: @host.open() }) }
+
+fn World.send(edit self) {
+  sequence = 1 + @rng.below(4)
+  lowest_awaited = if @rng.below(3) == 0 { 1 + @rng.below(sequence) } else { 1 }
+  request = stamp(@pick_session(), sequence, lowest_awaited)
+  contents = if @rng.below(5) == 0 { "odd" } else { "usual" }
+  expected = @model.ask(request.id, contents, @step)
+  if expected == "execute" {
+    @attempts.push(@host.start(request, contents))
+  } else {
+    expect @host.ask(request, contents, @step) == expected
+  }
+}
+
+fn World.end_attempt(edit self) {
+  if @attempts.is_empty() { return }
+  attempt = @attempts.swap_remove(@rng.below(@attempts.size))
+  id = attempt.stamp.id
+  if @rng.below(4) == 0 {
+    expect @host.server.abandon(attempt) == @model.end(id, :abandoned)
+    return
+  }
+
+  reply = "result {@step}"
+  waiters = @model.end(id, :saved(reply))
+  @model.hear(id.session, attempt.stamp.lowest_awaited)
+  if @rng.below(10) == 0 {
+    @host.save(attempt.record(reply))
+    @crash()
+  } else {
+    expect @host.commit(attempt.record(reply)) == waiters
+  }
+}
+
+fn World.keep_alive(edit self) {
+  sent = Acknowledgment { session: @pick_session(), lowest_awaited: 1 + @rng.below(3) }
+  if @model.session(sent.session).is_expired {
+    expect @host.server.keep_alive(sent, Clock.monotonic()) fails :expired
+    return
+  }
+
+  record = @host.server.keep_alive(sent, Clock.monotonic())
+  is_saved = @rng.below(2) == 0
+  if is_saved and record is some(news) { _ = @host.commit(news) }
+  @model.hear(sent.session, if is_saved { sent.lowest_awaited } else { 1 })
+}
+
+fn World.wait_and_sweep(edit self) {
+  time = lease * 6 / 10
+  pass(time)
+  @host.sweep()
+  for edit session in @model.sessions {
+    session.idle += time
+    if session.idle >= lease { session.is_expired = true }
+  }
+}
+
+fn World.crash(edit self) {
+  @rng.shuffle(edit @host.disk)
+  @host.crash()
+  @attempts.clear()
+  @model.requests.retain(request => request.state is :saved(_))
+  for edit session in @model.sessions { session.idle = 0s }
+}
+
+fn World.expect_nothing_extra(self) {
+  expect @host.server.session_count() == @model.sessions.count(session => not session.is_expired)
+  for session in @model.sessions {
+    awaited = @model.requests.count(
+      request => request.state is :saved(_)
+        and request.id.session == session.id
+        and request.id.sequence >= session.lowest
+    )
+    expect @host.server.result_count(session.id) == if session.is_expired { 0 } else { awaited }
+  }
+}
+
+test "a server agrees with the model, through crashes and snapshots" (seed: Int) {
+  var world = World { rng: random.new(seed), host: Host.new() }
+  world.open()
+  for step in 0..300 {
+    world.step = step
+    match world.rng.below(40) {
+      0 => world.crash()
+      1 => world.host.compact()
+      2..=3 => world.open()
+      4..=5 => world.wait_and_sweep()
+      6..=7 => world.keep_alive()
+      8..=15 => world.end_attempt()
+      else => world.send()
+    }
+
+    world.expect_nothing_extra()
+  }
+}
