@@ -19,14 +19,12 @@ pub fn is_cleared_after_restart(
   id: RequestId,
 ) -> Bool {
   require lease > 0s
-  claim if any record in saved { record.outcome(id) is not none or record.closes(id) } {
-    not result
-  }
+  claim if any record in saved { record.settles(id) } { not result }
 
   var server = Server<Text, Int>.new(lease)
   for at, record in saved {
     invariant every earlier in saved[..at] {
-      if earlier.outcome(id) is not none or earlier.closes(id) { server.is_settled(id) }
+      if earlier.settles(id) { server.is_settled(id) }
     }
 
     _ = server.apply(record, now)
@@ -57,4 +55,29 @@ pub fn is_cleared(edit server: Server<Text, Int>, take calls: List<Call>, id: Re
   }
 
   false
+}
+
+// A snapshot rebuilds a server that has the same results, and has closed the same requests.
+pub fn from_snapshot(original: Server<Text, Int>, now: MonotonicTime) -> Server<Text, Int> {
+  claim result.has_same_results(original)
+
+  records = original.snapshot()
+  var server = Server<Text, Int>.new(original.lease)
+  for at, record in records {
+    invariant every id: RequestId {
+      server.is_closed(id) == any earlier in records[..at] { earlier.closes(id) }
+    }
+
+    invariant every id: RequestId {
+      if any earlier in records[..at] { earlier.settles(id) } { server.is_settled(id) }
+    }
+
+    invariant every id: RequestId {
+      server.outcome(id) is none or identical(server.outcome(id), original.outcome(id))
+    }
+
+    _ = server.apply(record, now)
+  }
+
+  server
 }

@@ -50,7 +50,23 @@ pub fn SpanSet.add(edit self, span: Span) {
 }
 
 // Returns the runs in ascending order. No two of them touch.
-pub fn SpanSet.spans(self) -> List<Span> { @runs.values() }
+pub fn SpanSet.spans(self) -> List<Span> {
+  claim every span in result {
+    every number: Int {
+      if span.covers(number) { @covers(number) }
+    }
+  }
+
+  claim every number: Int {
+    if @covers(number) {
+      any span in result { span.covers(number) }
+    }
+  }
+
+  spans = @runs.values()
+  prove every at, run in @runs.entries() { spans[at] == run.value }
+  spans
+}
 
 // Returns the first run that ends at or after a number.
 fn SpanSet.first_reaching(self, number: Int) -> Span? {

@@ -19,3 +19,16 @@ pub type Record<Reply: Owned> =
 
 pub Record<Reply: Owned + Bytes<For>> is Bytes
 pub Record<Reply: Owned + Json> is Json
+
+// Returns the records that expire just these sessions.
+fn expiry_of<Reply: Owned>(serials: SpanSet) -> List<Record<Reply>> {
+  claim every record in result { record is :expired(_) }
+  claim every id: RequestId {
+    serials.covers(id.session.serial) == any record in result { record.closes(id) }
+  }
+
+  runs = serials.spans()
+  records: List<Record<Reply>> = runs.map(span => :expired(span))
+  prove every at, span in runs { records[at] is :expired(same) and same == span }
+  records
+}

@@ -172,14 +172,23 @@ pub fn Server.keep_alive(
 // Returns records that expire the sessions whose leases have run out. Nothing changes until you
 // save and apply them. It looks at every session, so call it from a timer and not for each request.
 pub fn Server.expiry_records(self, now: MonotonicTime) -> List<Record<Reply>> {
+  claim every record in result { record is :expired(_) }
+  claim every id: RequestId {
+    if any record in result { record.closes(id) } { @has_lapsed(id.session.serial, now) }
+  }
+
   var lapsed = SpanSet.new()
   for entry in @sessions.iter() {
+    invariant every serial: Int {
+      if lapsed.covers(serial) { @has_lapsed(serial, now) }
+    }
+
     if now - entry.value.renewed_at >= @lease {
       lapsed.add(Span { first: entry.key.serial, last: entry.key.serial })
     }
   }
 
-  lapsed.spans().map(span => :expired(span))
+  expiry_of<Reply>(lapsed)
 }
 
 // Takes in a record that has been saved, just now or before a restart. Records may come in any
@@ -248,8 +257,42 @@ pub fn Server.abandon(edit self, take attempt: Attempt) -> List<Waiter> {
 //
 // Careful: keep any record that has been saved but not yet applied, since this leaves it out.
 pub fn Server.snapshot(self) -> List<Record<Reply>> {
-  var records: List<Record<Reply>> = @expired.spans().map(span => :expired(span))
-  for entry in @sessions.iter() { entry.value.add_records(entry.key, edit records) }
+  claim every id: RequestId {
+    if @is_settled(id) {
+      any record in result { record.settles(id) }
+    }
+  }
+
+  claim every record in result {
+    every id: RequestId { record.agrees_with(self, id) }
+  }
+
+  var records = expiry_of<Reply>(@expired)
+  for at, entry in @sessions.iter() {
+    invariant every record in records {
+      every id: RequestId { record.agrees_with(self, id) }
+    }
+
+    invariant every id: RequestId {
+      if @is_settled(id) and sorted.index_of(@sessions.entries(), id.session) < at {
+        any record in records { record.settles(id) }
+      }
+    }
+
+    prove sorted.index_of(@sessions.entries(), entry.key) == at
+    prove identical(@sessions.value_of(entry.key), some(entry.value))
+    more = entry.value.records(entry.key)
+    spec before = records
+    spec added = more
+    prove every record in added {
+      every id: RequestId { record.agrees_with(self, id) }
+    }
+
+    records.append(more)
+    prove every i, record in before { identical(records[i], record) }
+    prove every i, record in added { identical(records[before.size + i], record) }
+  }
+
   records
 }
 

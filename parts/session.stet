@@ -43,15 +43,39 @@ fn Session.acknowledge(edit self, lowest_awaited: Sequence) {
   @lowest_awaited = lowest_awaited
 }
 
-// Adds the records that rebuild this session.
-fn Session.add_records<Reply: Owned + Copy>(
-  self,
-  session: SessionId,
-  edit records: List<Record<Reply>>,
-) {
-  records.push(:acknowledged(Acknowledgment { session, lowest_awaited: @lowest_awaited }))
-  for entry in @results.iter() {
-    id = RequestId { session, sequence: entry.key }
-    records.push(:completed(Stamp { id, lowest_awaited: @lowest_awaited }, entry.value))
+// Returns the records that rebuild this session.
+fn Session.records<Reply: Owned + Copy>(self, session: SessionId) -> List<Record<Reply>> {
+  claim every id: RequestId {
+    if id.session == session and @is_settled(id.sequence) {
+      any record in result { record.settles(id) }
+    }
   }
+
+  claim every record in result {
+    every id: RequestId {
+      (if record.closes(id) { id.session == session and id.sequence < @lowest_awaited })
+        and if record.outcome(id) is not none {
+          id.session == session and identical(record.outcome(id), @results.value_of(id.sequence))
+        }
+    }
+  }
+
+  lowest_awaited = @lowest_awaited
+  var records: List<Record<Reply>> = @results.iter().map(
+    (sequence, outcome) => :completed(
+      Stamp { id: RequestId { session, sequence }, lowest_awaited },
+      outcome,
+    )
+  )
+  records.push(:acknowledged(Acknowledgment { session, lowest_awaited }))
+  prove every at, entry in @results.entries() {
+    records[at].settles(RequestId { session, sequence: entry.key })
+  }
+
+  prove records[records.size - 1] is :acknowledged(_)
+  records
+}
+
+spec fn Session.is_settled(self, sequence: Sequence) -> Bool {
+  sequence < @lowest_awaited or @results.value_of(sequence) is not none
 }

@@ -21,6 +21,13 @@ pub spec fn Server.is_open(self, session: SessionId) -> Bool {
   @sessions.value_of(session) is not none
 }
 
+// Whether a session has gone a whole lease without being renewed.
+pub spec fn Server.has_lapsed(self, serial: Int, now: MonotonicTime) -> Bool {
+  any entry in @sessions.entries() {
+    entry.key.serial == serial and now - entry.value.renewed_at >= @lease
+  }
+}
+
 // The digest of a request's contents, if it's running.
 pub spec fn Server.running_digest(self, id: RequestId) -> Digest? { @running.get(id)?.digest }
 
@@ -63,4 +70,17 @@ pub spec fn Record.closes(self, id: RequestId) -> Bool {
 
 pub spec fn Record.outcome(self, id: RequestId) -> Outcome<Reply>? {
   if self is :completed(stamp, outcome) and stamp.id == id { some(outcome) } else { none }
+}
+
+// Whether a record holds a request's result, or closes the request.
+pub spec fn Record.settles(self, id: RequestId) -> Bool { @closes(id) or @outcome(id) is not none }
+
+// Whether a record says only what a server already knows of a request.
+pub spec fn Record.agrees_with<Reply: Owned + Copy, Waiter: Owned>(
+  self,
+  server: Server<Reply, Waiter>,
+  id: RequestId,
+) -> Bool {
+  (server.is_closed(id) or not @closes(id))
+    and (@outcome(id) is none or identical(@outcome(id), server.outcome(id)))
 }
