@@ -1,0 +1,75 @@
+// A bank with one account, which keeps its balance and runonce's records in one log on disk.
+import bytes { Bytes }
+import runonce { Attempt, Record, Refusal, Server, SessionId, Stamp }
+import server/wal
+
+pub type Connection = Int
+pub data Deposit is Bytes { amount: u32 }
+pub type Answer = balance(Int) | refused(Refusal) | try_again
+
+// One write to the log, so a crash keeps both the balance and the record, or neither.
+data Entry is Bytes { balance: Int, record: Record<Int> }
+
+pub type Bank { log: wal.BlockingLog, server: Server<Int, Connection>, balance: Int }
+
+pub fn Bank.open(folder: Path) -> Bank {
+  var server = Server<Int, Connection>.new(lease: 10m), balance = 0
+  log = wal.open_blocking(folder, "bank", saved => {
+    entry = bytes.try_decode<Entry>(saved) else return false
+    balance = entry.balance
+    _ = server.apply(entry.record, Clock.monotonic())
+    true
+  })
+
+  Bank { log, server, balance }
+}
+
+pub fn Bank.open_session(edit self) -> SessionId {
+  (session, record) = @server.open_session(Random.bytes(16))
+  _ = @commit(Entry { balance: @balance, record })
+  session
+}
+
+// Returns the answers to send, each with its connection.
+pub fn Bank.receive(
+  edit self,
+  from: Connection,
+  stamp: Stamp,
+  deposit: Deposit,
+) -> List<(Connection, Answer)> {
+  match @server.begin(stamp, bytes.encode(deposit), from, Clock.monotonic()) {
+    :execute(attempt) => {
+      (answer, parked) = @execute(attempt, deposit)
+      (parked + [from]).map(connection => (connection, answer))
+    }
+    :wait => []
+    :replay(balance) => [(from, :balance(balance))]
+    :refuse(refusal) => [(from, :refused(refusal))]
+  }
+}
+
+// Expires idle sessions, and keeps the log short. A real server would call this from a timer.
+pub fn Bank.tidy(edit self) {
+  records = @server.expiry_records(Clock.monotonic())
+  for record in records { _ = @commit(Entry { balance: @balance, record }) }
+  @log.checkpoint_if_due(put => {
+    for record in @server.snapshot() { put(bytes.encode(Entry { balance: @balance, record })) }
+  })
+}
+
+fn Bank.execute(edit self, take attempt: Attempt, deposit: Deposit) -> (Answer, List<Connection>) {
+  balance = @balance + deposit.amount
+  parked = @commit(Entry { balance, record: attempt.record(balance) }) catch error {
+    // If the entry may be on disk, the deposit mustn't run again until a restart has read the log.
+    if not error.had_no_effect() { fail error }
+    return (:try_again, @server.abandon(attempt))
+  }
+
+  (:balance(balance), parked)
+}
+
+fn Bank.commit(edit self, take entry: Entry) -> List<Connection> {
+  @log.append(bytes.encode(entry))
+  @balance = entry.balance
+  @server.apply(entry.record, Clock.monotonic())
+}

@@ -1,0 +1,24 @@
+import runonce { Client }
+import system { FakeDisk, FakeLog }
+import tasks
+
+with Fs, Disk, FileInfo, FileControl = FakeDisk.new(), Log = FakeLog.new()
+
+test "after a restart, a deposit is replayed, or refused if its session expired" {
+  var before = Bank.open("data")
+  var client = Client<Deposit>.new(before.open_session())
+  deposit = Deposit { amount: 70 }
+  stamp = client.start(deposit)
+  expect before.receive(1, stamp, deposit) == [(1, :balance(70))]
+
+  has_expired = each(false, true)
+  if has_expired { _ = tasks.sleep(10m) }
+  if each(false, true) { before.log.set_checkpoint_size(1) }
+  before.tidy()
+  wal.ended(before.log)
+
+  var after = Bank.open("data")
+  expected: Answer = if has_expired { :refused(:expired) } else { :balance(70) }
+  expect after.receive(2, stamp, deposit) == [(2, expected)]
+  expect after.balance == 70
+}
