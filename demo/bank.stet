@@ -68,7 +68,7 @@ fn Bank.execute(edit self, take attempt: Attempt, deposit: Deposit) -> (Answer, 
   (:balance(balance), parked)
 }
 
-fn Bank.commit(edit self, take entry: Entry) -> List<Connection> {
+fn Bank.commit(edit self, entry: Entry) -> List<Connection> {
   @log.append(bytes.encode(entry))
   @balance = entry.balance
   @server.apply(entry.record, Clock.monotonic())
