@@ -1,36 +1,36 @@
 import sorted { SortedMap }
 
-// `SortedMap.remove_range`, with a claim that says what it does to each key.
-pub fn remove<K: Key + Ordered, V: Owned>(edit map: SortedMap<K, V>, low: K, high: K) {
+// Removes the keys from `first` to `last`, including both. `SortedMap.remove_range` takes time for
+// the whole map at each call, which is quadratic when a large map is emptied a key at a time.
+pub fn remove<K: Key + Ordered + Copy + Owned, V: Owned>(
+  edit map: SortedMap<K, V>,
+  first: K,
+  last: K,
+) {
   proved require map.is_valid()
   claim map.is_valid()
   claim every key: K {
-    identical(
-      map.value_of(key),
-      if low <= key and key < high { none } else { (old map).value_of(key) },
-    )
+    identical(map.value_of(key), if first <= key <= last { none } else { (old map).value_of(key) })
   }
 
-  spec before = map.entries()
-  spec from = sorted.count_below(before, low)
-  spec to = sorted.count_below(before, high)
-  prove every at, entry in before { (at < from) == (entry.key < low) }
-  prove every at, entry in before { (at < to) == (entry.key < high) }
-  map.remove_range(low, high)
-  prove every entry in map.entries() {
-    not (low <= entry.key and entry.key < high)
-      and identical((old map).value_of(entry.key), some(entry.value))
+  while least_key_from(map, first) is some(next) and next <= last {
+    decreases map.size
+    invariant map.is_valid()
+    invariant every key: K {
+      first <= key <= last or identical(map.value_of(key), (old map).value_of(key))
+    }
+
+    _ = map.remove(next)
+  }
+}
+
+fn least_key_from<K: Key + Ordered + Copy + Owned, V: Owned>(map: SortedMap<K, V>, first: K) -> K? {
+  proved require map.is_valid()
+  claim if result is some(key) { key >= first and map.has(key) }
+  claim every entry in map.entries() {
+    if entry.key >= first { result is some(key) and key <= entry.key }
   }
 
-  prove every at, entry in before {
-    if at < from { identical(map.entries()[at], entry) }
-  }
-
-  prove every at, entry in before {
-    if from < to and at >= to { identical(map.entries()[at - (to - from)], entry) }
-  }
-
-  prove every entry in before {
-    (low <= entry.key and entry.key < high) or identical(map.value_of(entry.key), some(entry.value))
-  }
+  var later = map.iter().at_least(first)
+  later.next()?.key
 }

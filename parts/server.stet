@@ -359,7 +359,6 @@ fn Server.expire(edit self, span: Span) {
   lowest = SessionId { serial: span.first, token: [0; 16] }
   highest = SessionId { serial: span.last, token: [255; 16] }
   key_ranges.remove(edit @sessions, lowest, highest)
-  _ = @sessions.remove(highest)
   @expired.add(span)
   @last_serial = max(@last_serial, span.last)
 }

@@ -38,8 +38,8 @@ fn Session.abandon(edit self, sequence: Sequence, digest: Digest) {
 // Acknowledgments can arrive out of order, and a late one mustn't reopen any request.
 fn Session.acknowledge(edit self, lowest_awaited: Sequence) {
   if lowest_awaited <= @lowest_awaited { return }
-  key_ranges.remove(edit @results, @lowest_awaited, lowest_awaited)
-  key_ranges.remove(edit @abandoned, @lowest_awaited, lowest_awaited)
+  key_ranges.remove(edit @results, @lowest_awaited, lowest_awaited - 1)
+  key_ranges.remove(edit @abandoned, @lowest_awaited, lowest_awaited - 1)
   @lowest_awaited = lowest_awaited
 }
 

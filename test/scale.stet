@@ -1,0 +1,94 @@
+// Times a million requests or sessions in each of the shapes that strain the bookkeeping.
+import random
+import runonce { Acknowledgment, Client, Server, SessionId, Stamp }
+
+const count = 1_000_000
+const lease = 60s
+const contents: [u8; 100] = [7; 100]
+
+fn main() {
+  now = Clock.monotonic()
+  one_at_a_time(now)
+  all_awaited_at_once(now)
+  many_sessions(now)
+}
+
+fn one_at_a_time(now: MonotonicTime) {
+  var server = Server<Int, Int>.new(lease)
+  var client = Client<Int>.new(open(edit server, now))
+  timed("requests, one at a time", () => {
+    for number in 0..count {
+      stamp = client.start(number)
+      run(edit server, stamp, now)
+      _ = client.finish(stamp.id)
+    }
+  })
+
+  if server.result_count(client.session) != 1 { panic("results piled up") }
+}
+
+fn all_awaited_at_once(now: MonotonicTime) {
+  var server = Server<Int, Int>.new(lease), rng = random.new(1)
+  var client = Client<Int>.new(open(edit server, now))
+  var stamps = List.filled_by(count, number => client.start(number))
+  rng.shuffle(edit stamps)
+  timed("requests, all awaited and shuffled", () => {
+    for stamp in stamps { run(edit server, stamp, now) }
+  })
+
+  timed("rebuilding from their snapshot", () => { server = rebuilt(server, now) })
+  timed("acknowledging them one by one", () => {
+    for id in client.pending() {
+      _ = client.finish(id)
+      if server.keep_alive(client.acknowledgment(), now) is some(record) {
+        _ = server.apply(record, now)
+      }
+    }
+  })
+
+  if server.result_count(client.session) != 0 { panic("results were left") }
+}
+
+fn many_sessions(now: MonotonicTime) {
+  var server = Server<Int, Int>.new(lease), sessions = List<SessionId>()
+  timed("opening sessions", () => {
+    sessions = List.filled_by(count, _ => open(edit server, now))
+  })
+
+  for at in 0..count by 2 {
+    _ = server.keep_alive(Acknowledgment { session: sessions[at], lowest_awaited: 1 }, now + 1s)
+  }
+
+  timed("expiring every other one", () => sweep(edit server, now + lease))
+  timed("rebuilding from their snapshot", () => { server = rebuilt(server, now) })
+  timed("expiring the rest", () => sweep(edit server, now + lease))
+  if server.snapshot().size != 1 { panic("expired sessions were left") }
+}
+
+fn open(edit server: Server<Int, Int>, now: MonotonicTime) -> SessionId {
+  (session, record) = server.open_session(Random.bytes(16))
+  _ = server.apply(record, now)
+  session
+}
+
+fn run(edit server: Server<Int, Int>, stamp: Stamp, now: MonotonicTime) {
+  :execute(attempt) = server.begin(stamp, contents, 0, now) else panic("a request wasn't cleared")
+  _ = server.apply(attempt.record(0), now)
+}
+
+fn sweep(edit server: Server<Int, Int>, now: MonotonicTime) {
+  records = server.expiry_records(now)
+  for record in take records { _ = server.apply(record, now) }
+}
+
+fn rebuilt(original: Server<Int, Int>, now: MonotonicTime) -> Server<Int, Int> {
+  var server = Server<Int, Int>.new(lease)
+  for record in original.snapshot() { _ = server.apply(record, now) }
+  server
+}
+
+fn timed<E>(what: Str, work: fn() fails E) fails E {
+  start = Clock.monotonic()
+  work()
+  Console.print("{what}: {(Clock.monotonic() - start).ms()} ms")
+}
