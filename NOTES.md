@@ -11,3 +11,11 @@
 4. My result is kept until I acknowledge it or my session expires.
 5. Once my result has been discarded, my retries of it are refused for good.
 6. My client never uses a number twice, and never acknowledges a request that it still awaits.
+
+## Other rules
+- Any `begin`, `keep_alive` or applied record renews its session's lease, even if the request is refused. So a restart gives each session a whole lease.
+- A session lapses when exactly one lease has passed. It can still be renewed until `expiry_records` names it, and after that the record expires it regardless.
+- The acknowledgment in a stamp is saved with that request's result. One in a duplicate, or in a refused or abandoned request, is ignored, since the next stamp repeats it.
+- A running request parks its duplicates even after it's acknowledged or its session expires. They're handed back when it ends, and its result isn't kept.
+- A client that gives up on a request acknowledges it. A copy that's still on its way may run, once, until that acknowledgment is applied.
+- An abandoned request's contents are remembered only until a restart.
