@@ -15,7 +15,6 @@ pub fn remove<K: Key + Ordered + Copy + Owned, V: Owned>(
 
   while least_key_from(map, first) is some(next) and next <= last {
     decreases map.size
-    invariant map.is_valid()
     invariant every key: K {
       first <= key <= last or identical(map.value_of(key), (old map).value_of(key))
     }

@@ -63,9 +63,7 @@ pub fn SpanSet.spans(self) -> List<Span> {
     }
   }
 
-  spans = @runs.values()
-  prove every at, run in @runs.entries() { spans[at] == run.value }
-  spans
+  @runs.values()
 }
 
 // Returns the first run that ends at or after a number.

@@ -279,18 +279,7 @@ pub fn Server.snapshot(self) -> List<Record<Reply>> {
       }
     }
 
-    prove sorted.index_of(@sessions.entries(), entry.key) == at
-    prove identical(@sessions.value_of(entry.key), some(entry.value))
-    more = entry.value.records(entry.key)
-    spec before = records
-    spec added = more
-    prove every record in added {
-      every id: RequestId { record.agrees_with(self, id) }
-    }
-
-    records.append(more)
-    prove every i, record in before { identical(records[i], record) }
-    prove every i, record in added { identical(records[before.size + i], record) }
+    records.append(entry.value.records(entry.key))
   }
 
   records

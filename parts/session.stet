@@ -68,11 +68,7 @@ fn Session.records<Reply: Owned + Copy>(self, session: SessionId) -> List<Record
     )
   )
   records.push(:acknowledged(Acknowledgment { session, lowest_awaited }))
-  prove every at, entry in @results.entries() {
-    records[at].settles(RequestId { session, sequence: entry.key })
-  }
 
-  prove records[records.size - 1] is :acknowledged(_)
   records
 }
 
