@@ -81,6 +81,7 @@ pub fn Server.new(lease: Duration) -> Server<Reply, Waiter> {
 // record before you give the id to the client.
 pub fn Server.open_session(edit self, random: [u8]) -> (SessionId, Record<Reply>) {
   require random.size == 16
+  claim result.1 is :opened(session) and session == result.0
   claim @has_same_results(old self)
   claim every id: RequestId { @has_same_attempt(old self, id) }
 
@@ -123,6 +124,13 @@ pub fn Server.begin(
   )
   claim every other: RequestId { other == stamp.id or @has_same_attempt(old self, other) }
   claim @has_same_results(old self)
+
+  // Whatever the rules above say, a discarded result's retry is refused, and so are other contents.
+  claim if (old self).is_closed(stamp.id) and running_with is none { result is :refuse(_) }
+  claim if ((old self).outcome(stamp.id)?.digest else running_with) is some(first)
+      and first != given {
+    result is :refuse(:different_contents)
+  }
 
   id = stamp.id
   digest = sha256.sha256(contents)
