@@ -22,3 +22,20 @@ test "after a restart, a deposit is replayed, or refused if its session expired"
   expect after.receive(2, stamp, deposit) == [(2, expected)]
   expect after.balance == 70
 }
+
+test "a deposit counts once, however the disk fails" {
+  var before = Bank.open("data")
+  var client = Client<Deposit>.new(before.open_session())
+  deposit = Deposit { amount: 70 }
+  stamp = client.start(deposit)
+  simulate(() => {
+    for _ in 0..2 {
+      _ = before.receive(1, stamp, deposit) catch _ { continue }
+    }
+  })
+
+  wal.ended(before.log)
+  var after = Bank.open("data")
+  expect after.receive(2, stamp, deposit) == [(2, :balance(70))]
+  expect after.balance == 70
+}
