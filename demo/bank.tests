@@ -39,3 +39,12 @@ test "a deposit counts once, however the disk fails" {
   expect after.receive(2, stamp, deposit) == [(2, :balance(70))]
   expect after.balance == 70
 }
+
+// Skipping the entry would forget a deposit's result, and let it run again.
+test "a log with an entry that can't be read isn't opened" {
+  var before = Bank.open("data")
+  _ = before.open_session()
+  before.log.append("not an entry")
+  wal.ended(before.log)
+  expect Bank.open("data") fails _
+}

@@ -1,0 +1,90 @@
+// Pins what the first release saved and sent. Records outlive a release, and clients are upgraded
+// apart from their servers, so if one of these fails, mend the type and leave the sample alone.
+import bytes { Bytes }
+import codec
+import json { Json }
+import runonce { Acknowledgment, Outcome, Record, Refusal, RequestId, SessionId, Span, Stamp }
+import ./helpers { Host, stamp }
+
+const session = SessionId {
+  serial: 3,
+  token: [1, 2, 3, 4, 5, 6, 7, 8, 9, 10, 11, 12, 13, 14, 15, 16],
+}
+
+const session_hex = "82b4164b7e03500102030405060708090a0b0c0d0e0f10"
+const session_json = `{"serial":3,"token":"AQIDBAUGBwgJCgsMDQ4PEA=="}`
+
+const id = RequestId { session, sequence: 5 }
+const id_hex = "82a88f2bd3" + session_hex + "05"
+const id_json = `{"session":` + session_json + `,"sequence":5}`
+
+const stamp_hex = "826c41d85d04" + id_hex
+const stamp_json = `{"id":` + id_json + `,"lowest_awaited":4}`
+
+const acknowledgment = Acknowledgment { session, lowest_awaited: 4 }
+const acknowledgment_hex = "826c41a88f04" + session_hex
+const acknowledgment_json = `{"session":` + session_json + `,"lowest_awaited":4}`
+
+// This is what `sha256sum` prints for "pay 5".
+const digest_hex = "6880dc3427b880e1d3e1fb8d50280c4551d2554fdc98ec428385f33aa8fe4313"
+const outcome_json = `{"digest":"aIDcNCe4gOHT4fuNUCgMRVHSVU/cmOxCg4XzOqj+QxM=","reply":"paid"}`
+
+const opened_hex = "c110a1" + session_hex
+const completed_hex = "c26675" + stamp_hex + "82b43ff9ac44706169645820" + digest_hex
+const acknowledged_hex = "c1eed4" + acknowledgment_hex
+const expired_hex = "c1bc8582c090f8bb0102"
+
+fn from_hex(hex: Str) -> List<u8> { codec.from_hex(hex) else panic("a sample isn't hex") }
+
+fn expect_forms<T: Bytes<bytes.Anywhere> + Json + Equal + Owned>(value: T, hex: Str, text: Str) {
+  expect bytes.try_decode<T>(from_hex(hex)) == value
+  expect codec.hex(bytes.encode(value)) == hex
+  expect json.try_decode<T>(text) == value
+  expect json.encode(value) == text
+}
+
+test "each kind of record keeps its saved form" {
+  digest = from_hex(digest_hex)
+  var outcome = Outcome<Text> { digest: [0; 32], reply: "paid" }
+  for at, byte in digest { outcome.digest[at] = byte }
+
+  expect_forms<Record<Text>>(:opened(session), opened_hex, `{"opened":` + session_json + "}")
+  expect_forms<Record<Text>>(
+    :completed(Stamp { id, lowest_awaited: 4 }, outcome),
+    completed_hex,
+    `{"completed":[` + stamp_json + "," + outcome_json + "]}",
+  )
+  expect_forms<Record<Text>>(
+    :acknowledged(acknowledgment),
+    acknowledged_hex,
+    `{"acknowledged":` + acknowledgment_json + "}",
+  )
+  expect_forms<Record<Text>>(
+    :expired(Span { first: 1, last: 2 }),
+    expired_hex,
+    `{"expired":{"first":1,"last":2}}`,
+  )
+}
+
+test "each message keeps its form" {
+  expect_forms(session, session_hex, session_json)
+  expect_forms(id, id_hex, id_json)
+  expect_forms(Stamp { id, lowest_awaited: 4 }, stamp_hex, stamp_json)
+  expect_forms(acknowledgment, acknowledgment_hex, acknowledgment_json)
+  expect_forms(Refusal.different_contents, "c08765", `"different_contents"`)
+  expect_forms(Refusal.acknowledged, "c0eed4", `"acknowledged"`)
+  expect_forms(Refusal.expired, "c0bc85", `"expired"`)
+  expect_forms(Refusal.unknown_session, "c0f18a", `"unknown_session"`)
+}
+
+test "the first release's records still mean what they did" {
+  var host = Host.new()
+  host.disk = [opened_hex, completed_hex, acknowledged_hex, expired_hex].map(hex => from_hex(hex))
+  host.crash()
+  expect host.ask(stamp(session, 3), "pay 3") == "refuse acknowledged"
+  expect host.ask(stamp(session, 4), "pay 4") == "execute"
+  expect host.ask(stamp(session, 5), "pay 5") == "replay paid"
+  expect host.ask(stamp(session, 5), "pay 6") == "refuse different_contents"
+  expect host.ask(stamp(SessionId { ..session, serial: each(1, 2) }, 1), "pay") == "refuse expired"
+  expect host.open().serial == 4
+}
