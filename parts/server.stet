@@ -21,6 +21,12 @@ pub unique type Server<Reply: Owned + Copy, Waiter: Owned> {
       session.results.value_of(id.sequence) is none
     }
   }
+  claim every id: SessionId {
+    if @sessions.value_of(id) is not none { id.serial <= @last_serial }
+  }
+  claim every serial: Int {
+    if @expired.covers(serial) { serial <= @last_serial }
+  }
 
 type Running<Waiter: Owned> { digest: Digest, parked: List<Waiter> }
 
@@ -82,6 +88,15 @@ pub fn Server.new(lease: Duration) -> Server<Reply, Waiter> {
 pub fn Server.open_session(edit self, random: [u8]) -> (SessionId, Record<Reply>) {
   require random.size == 16
   claim result.1 is :opened(session) and session == result.0
+  claim every at in 0..16 { result.0.token[at] == random[at] }
+  claim not (old self).has_used(result.0.serial) and @has_used(result.0.serial)
+
+  // Sessions expire by serial, so one that shared its serial could be expired by another's silence.
+  claim not @has_expired(result.0.serial)
+  claim every other: SessionId {
+    if @is_open(other) { other.serial != result.0.serial }
+  }
+
   claim @has_same_results(old self)
   claim every id: RequestId { @has_same_attempt(old self, id) }
 

@@ -21,6 +21,11 @@ pub spec fn Server.is_open(self, session: SessionId) -> Bool {
   @sessions.value_of(session) is not none
 }
 
+pub spec fn Server.has_expired(self, serial: Int) -> Bool { @expired.covers(serial) }
+
+// Whether a serial can no longer be given to a new session.
+pub spec fn Server.has_used(self, serial: Int) -> Bool { serial <= @last_serial }
+
 // Whether a session has gone a whole lease without being renewed.
 pub spec fn Server.has_lapsed(self, serial: Int, now: MonotonicTime) -> Bool {
   any entry in @sessions.entries() {

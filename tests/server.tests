@@ -1,6 +1,6 @@
 import bytes
 import json
-import runonce { Record, SessionId }
+import runonce { Acknowledgment, Record, SessionId }
 import ./helpers { Host, stamp }
 
 test "a saved result is replayed, and only for the same contents" {
@@ -60,6 +60,32 @@ test "a session is unknown if it was guessed, or its record wasn't applied" {
   guessed = SessionId { ..host.open(), token: [0; 16] }
   (unsaved, _) = host.server.open_session(Random.bytes(16))
   expect host.ask(stamp(each(guessed, unsaved), 1), "pay") == "refuse unknown_session"
+}
+
+test "a token holds all the random bytes, and a guess that misses any one is refused" {
+  var host = Host.new()
+  random = List.filled_by(16, at => u8(100 + at))
+  (ann, record) = host.server.open_session(random)
+  _ = host.commit(record)
+  expect ann.token[..] == random[..]
+  host.run(stamp(ann, 1), "a", "one")
+  _ = host.start(stamp(ann, 2), "b")
+
+  var guess = ann
+  guess.token[each(0..16)] ^= 1
+  expect host.ask(stamp(guess, 1), "a") == "refuse unknown_session"
+  expect host.ask(stamp(guess, 2), "b") == "refuse unknown_session"
+  forged = Acknowledgment { session: guess, lowest_awaited: 2 }
+  expect host.server.keep_alive(forged, Clock.monotonic()) fails :unknown_session
+  expect host.ask(stamp(ann, 1), "a") == "replay one"
+}
+
+test "sessions that are opened at once get their own serials, whichever is applied first" {
+  var host = Host.new()
+  (ann, ann_opened) = host.server.open_session(Random.bytes(16))
+  (bo, _) = host.server.open_session(Random.bytes(16))
+  _ = host.commit(ann_opened)
+  expect ann.serial == 1 and bo.serial == 2 and host.open().serial == 3
 }
 
 test "serials carry on after a crash" {
