@@ -28,6 +28,13 @@ pub unique type Server<Reply: Owned + Copy, Waiter: Owned> {
     if @expired.covers(serial) { serial <= @last_serial }
   }
 
+  // An abandoned request's contents are remembered until it's closed, and no longer.
+  claim every method except [abandon] {
+    every id: RequestId {
+      @abandoned_digest(id) == if @is_closed(id) { none } else { (old self).abandoned_digest(id) }
+    }
+  }
+
 type Running<Waiter: Owned> { digest: Digest, parked: List<Waiter> }
 
 pub unique type Decision<Reply: Owned> =
@@ -71,7 +78,9 @@ pub fn Attempt.record<Reply: Owned>(self, take reply: Reply) -> Record<Reply> {
 pub fn Server.new(lease: Duration) -> Server<Reply, Waiter> {
   require lease > 0s
   claim every id: RequestId {
-    not result.is_settled(id) and result.running_digest(id) is none
+    not result.is_settled(id)
+      and result.running_digest(id) is none
+      and result.abandoned_digest(id) is none
   }
 
   Server {
@@ -265,6 +274,15 @@ pub fn Server.abandon(edit self, take attempt: Attempt) -> List<Waiter> {
 
   claim @running_digest(ended) is none and identical(result, (old self).parked(ended))
   claim every other: RequestId { other == ended or @has_same_attempt(old self, other) }
+  claim every other: RequestId {
+    @abandoned_digest(other)
+      == if other == ended and @is_open(ended.session) and not @is_closed(ended) {
+        some(old attempt.digest)
+      } else {
+        (old self).abandoned_digest(other)
+      }
+  }
+
   claim @has_same_results(old self)
 
   id = attempt.stamp.id

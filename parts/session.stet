@@ -11,6 +11,7 @@ type Session<Reply: Owned> {
 }
   claim @results.is_valid() and @abandoned.is_valid()
   claim every entry in @results.entries() { entry.key >= @lowest_awaited }
+  claim every entry in @abandoned.entries() { entry.key >= @lowest_awaited }
 
 fn Session.new(now: MonotonicTime) -> Session<Reply> {
   Session {
