@@ -1,5 +1,5 @@
 // Laws about many calls. This file is only here for its proofs, and users can't import it.
-import ./runonce { Acknowledgment, Attempt, Record, RequestId, Server, Stamp }
+import ./runonce { Acknowledgment, Attempt, Record, RequestId, Server, SessionId, Stamp }
 
 // Every call that can change a server.
 pub unique type Call =
@@ -57,13 +57,25 @@ pub fn is_cleared(edit server: Server<Text, Int>, take calls: List<Call>, id: Re
   false
 }
 
-// A snapshot rebuilds a server that has the same results, and has closed the same requests.
+// A snapshot rebuilds a server that has the same results, has closed the same requests, and has the
+// same sessions open and expired.
 pub fn from_snapshot(original: Server<Text, Int>, now: MonotonicTime) -> Server<Text, Int> {
   claim result.has_same_results(original)
+  claim result.has_same_sessions(original)
 
   records = original.snapshot()
   var server = Server<Text, Int>.new(original.lease)
   for at, record in records {
+    invariant every serial: Int {
+      server.has_expired(serial) == any earlier in records[..at] { earlier.expires(serial) }
+    }
+
+    invariant every id: SessionId {
+      server.is_open(id)
+        == (not server.has_expired(id.serial)
+          and any earlier in records[..at] { earlier.opens(id) })
+    }
+
     invariant every id: RequestId {
       server.is_closed(id) == any earlier in records[..at] { earlier.closes(id) }
     }

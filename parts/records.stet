@@ -27,6 +27,10 @@ fn expiry_of<Reply: Owned>(serials: SpanSet) -> List<Record<Reply>> {
     serials.covers(id.session.serial) == any record in result { record.closes(id) }
   }
 
+  claim every serial: Int {
+    serials.covers(serial) == any record in result { record.expires(serial) }
+  }
+
   runs = serials.spans()
   records: List<Record<Reply>> = runs.map(span => :expired(span))
   prove every at, span in runs { records[at] is :expired(same) and same == span }

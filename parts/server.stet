@@ -28,6 +28,11 @@ pub unique type Server<Reply: Owned + Copy, Waiter: Owned> {
     if @expired.covers(serial) { serial <= @last_serial }
   }
 
+  // Only a saved record opens or expires a session, or adds or discards a result.
+  claim every pub method except [apply] {
+    @has_same_results(old self) and @has_same_sessions(old self)
+  }
+
   // An abandoned request's contents are remembered until it's closed, and no longer.
   claim every method except [abandon] {
     every id: RequestId {
@@ -77,6 +82,8 @@ pub fn Attempt.record<Reply: Owned>(self, take reply: Reply) -> Record<Reply> {
 // every saved record before you call anything else.
 pub fn Server.new(lease: Duration) -> Server<Reply, Waiter> {
   require lease > 0s
+  claim every id: SessionId { not result.is_open(id) }
+  claim every serial: Int { not result.has_expired(serial) }
   claim every id: RequestId {
     not result.is_settled(id)
       and result.running_digest(id) is none
@@ -247,6 +254,14 @@ pub fn Server.apply(edit self, take record: Record<Reply>, now: MonotonicTime) -
   }
 
   claim (old record) is :completed(_, _) or result.is_empty()
+  claim every serial: Int {
+    @has_expired(serial) == ((old self).has_expired(serial) or (old record).expires(serial))
+  }
+
+  claim every id: SessionId {
+    @is_open(id)
+      == (not @has_expired(id.serial) and ((old self).is_open(id) or (old record).opens(id)))
+  }
 
   match take record {
     :opened(id) => @admit(id, now)
@@ -308,8 +323,32 @@ pub fn Server.snapshot(self) -> List<Record<Reply>> {
     every id: RequestId { record.agrees_with(self, id) }
   }
 
+  claim every id: SessionId {
+    @is_open(id) == any record in result { record.opens(id) }
+  }
+
+  claim every serial: Int {
+    @has_expired(serial) == any record in result { record.expires(serial) }
+  }
+
   var records = expiry_of<Reply>(@expired)
   for at, entry in @sessions.iter() {
+    invariant every serial: Int {
+      @has_expired(serial) == any record in records { record.expires(serial) }
+    }
+
+    invariant every record in records {
+      every id: SessionId {
+        if record.opens(id) { @is_open(id) }
+      }
+    }
+
+    invariant every id: SessionId {
+      if @is_open(id) and sorted.index_of(@sessions.entries(), id) < at {
+        any record in records { record.opens(id) }
+      }
+    }
+
     invariant every record in records {
       every id: RequestId { record.agrees_with(self, id) }
     }
@@ -337,7 +376,9 @@ pub fn Server.result_count(self, id: SessionId) -> Size {
 // Any of a session's records shows that it was opened, so they can be applied in any order.
 fn Server.admit(edit self, id: SessionId, now: MonotonicTime) {
   claim @has_same_results(old self)
-  claim @is_open(id) or @expired.covers(id.serial)
+  claim @is_open(id) == not @has_expired(id.serial)
+  claim every other: SessionId { other == id or @is_open(other) == (old self).is_open(other) }
+  claim identical(@expired, old @expired)
 
   @last_serial = max(@last_serial, id.serial)
   if @sessions.has(id) {
@@ -359,12 +400,13 @@ fn Server.acknowledge(edit self, id: SessionId, lowest_awaited: Sequence) {
   }
 
   claim @lost_only_closed_results(old self)
-  claim @is_open(id) == (old self).is_open(id)
+  claim @has_same_sessions(old self)
 
   if edit @sessions.get(id) is some(session) { session.acknowledge(lowest_awaited) }
 }
 
 fn Server.complete(edit self, id: RequestId, take outcome: Outcome<Reply>) -> List<Waiter> {
+  claim @has_same_sessions(old self)
   claim every other: RequestId { @is_closed(other) == (old self).is_closed(other) }
   claim every other: RequestId {
     if other == id and (old self).is_open(id.session) and not (old self).is_settled(id) {
@@ -385,6 +427,13 @@ fn Server.expire(edit self, span: Span) {
   }
 
   claim @lost_only_closed_results(old self)
+  claim every serial: Int {
+    @has_expired(serial) == ((old self).has_expired(serial) or span.covers(serial))
+  }
+
+  claim every id: SessionId {
+    @is_open(id) == ((old self).is_open(id) and not span.covers(id.serial))
+  }
 
   lowest = SessionId { serial: span.first, token: [0; 16] }
   highest = SessionId { serial: span.last, token: [255; 16] }

@@ -61,6 +61,9 @@ fn Session.records<Reply: Owned + Copy>(self, session: SessionId) -> List<Record
     }
   }
 
+  claim any record in result { record.opens(session) }
+  claim every record in result { record.opens(session) }
+
   lowest_awaited = @lowest_awaited
   var records: List<Record<Reply>> = @results.iter().map(
     (sequence, outcome) => :completed(

@@ -53,6 +53,11 @@ pub spec fn Server.has_same_results(self, before: Server<Reply, Waiter>) -> Bool
   }
 }
 
+pub spec fn Server.has_same_sessions(self, before: Server<Reply, Waiter>) -> Bool {
+  (every id: SessionId { @is_open(id) == before.is_open(id) })
+    and every serial: Int { @has_expired(serial) == before.has_expired(serial) }
+}
+
 spec fn Server.lost_only_closed_results(self, before: Server<Reply, Waiter>) -> Bool {
   every id: RequestId {
     identical(@outcome(id), if @is_closed(id) { none } else { before.outcome(id) })
@@ -61,6 +66,20 @@ spec fn Server.lost_only_closed_results(self, before: Server<Reply, Waiter>) -> 
 
 pub spec fn Server.has_same_attempt(self, before: Server<Reply, Waiter>, id: RequestId) -> Bool {
   @running_digest(id) == before.running_digest(id) and identical(@parked(id), before.parked(id))
+}
+
+// Whether a record shows that a session was opened.
+pub spec fn Record.opens(self, session: SessionId) -> Bool {
+  match self {
+    :opened(id) => id == session
+    :completed(stamp, _) => stamp.id.session == session
+    :acknowledged(sent) => sent.session == session
+    :expired(_) => false
+  }
+}
+
+pub spec fn Record.expires(self, serial: Int) -> Bool {
+  self is :expired(span) and span.covers(serial)
 }
 
 // Whether a record acknowledges a request, or expires its session.
