@@ -1,5 +1,8 @@
 // Laws about many calls. This file is only here for its proofs, and users can't import it.
-import ./runonce { Acknowledgment, Attempt, Record, RequestId, Server, SessionId, Stamp }
+import sha256
+import ./runonce {
+  Acknowledgment, Attempt, Decision, Outcome, Record, RequestId, Server, SessionId, Stamp,
+}
 
 // Every call that can change a server.
 pub unique type Call =
@@ -8,6 +11,110 @@ pub unique type Call =
   | keep_alive(Acknowledgment, MonotonicTime)
   | apply(Record<Text>, MonotonicTime)
   | abandon(Attempt)
+
+spec fn Call.closes(self, id: RequestId) -> Bool { self is :apply(record, _) and record.closes(id) }
+
+// A restarted server knows just what its records say, whatever their order, and however often each
+// is repeated.
+pub fn restart(lease: Duration, saved: [Record<Text>], now: MonotonicTime) -> Server<Text, Int> {
+  require lease > 0s
+  claim is_rebuilt_from(result, saved)
+
+  var server = Server<Text, Int>.new(lease)
+  for at, record in saved {
+    invariant is_rebuilt_from(server, saved[..at])
+
+    _ = server.apply(record, now)
+  }
+
+  server
+}
+
+pub spec fn is_rebuilt_from(server: Server<Text, Int>, saved: [Record<Text>]) -> Bool {
+  (every serial: Int {
+    server.has_expired(serial) == any record in saved { record.expires(serial) }
+  })
+    and (every id: SessionId {
+      server.is_open(id)
+        == (not server.has_expired(id.serial) and any record in saved { record.opens(id) })
+    })
+    and (every id: RequestId {
+      server.is_closed(id) == any record in saved { record.closes(id) }
+    })
+    and (every id: RequestId {
+      if any record in saved { record.settles(id) } { server.is_settled(id) }
+    })
+    and (every id: RequestId {
+      server.outcome(id) is none
+        or any record in saved { identical(record.outcome(id), server.outcome(id)) }
+    })
+    and every id: RequestId {
+      server.running_digest(id) is none and server.abandoned_digest(id) is none
+    }
+}
+
+// After a restart and any calls, a saved request's retry gets its result, and other contents are
+// refused, until a record closes it. From then on, every retry is refused.
+pub fn retry_after_restart(
+  lease: Duration,
+  saved: [Record<Text>],
+  now: MonotonicTime,
+  take calls: List<Call>,
+  stamp: Stamp,
+  contents: [u8],
+  later: MonotonicTime,
+) -> Decision<Text> {
+  require lease > 0s
+  spec id = stamp.id
+  spec given = sha256.sha256(contents)
+  spec is_saved = any record in saved { record.outcome(id) is not none }
+  spec was_closed = any record in saved { record.closes(id) }
+  spec is_closed = was_closed or any call in old calls { call.closes(id) }
+
+  claim if is_saved and not is_closed {
+    any record in saved {
+      record.outcome(id) is some(outcome) and answers(result, outcome, given)
+    }
+  }
+
+  claim if was_closed or (is_saved and is_closed) { result is :refuse(_) }
+
+  var server = restart(lease, saved, now)
+  _ = is_cleared(edit server, calls, stamp.id)
+  server.begin(stamp, contents, 0, later)
+}
+
+// Whether a decision replays a result for its own contents, or refuses others.
+pub spec fn answers(
+  decision: Decision<Text>,
+  outcome: Outcome<Text>,
+  given: runonce.Digest,
+) -> Bool {
+  if outcome.digest == given {
+    decision is :replay(reply) and reply == outcome.reply
+  } else {
+    decision is :refuse(:different_contents)
+  }
+}
+
+// A restart doesn't turn new work away: if the records leave a request's session open, and say
+// nothing of the request, it's cleared.
+pub fn first_try_after_restart(
+  lease: Duration,
+  saved: [Record<Text>],
+  now: MonotonicTime,
+  stamp: Stamp,
+  contents: [u8],
+  later: MonotonicTime,
+) -> Decision<Text> {
+  require lease > 0s
+  claim (result is :execute(_))
+    == ((any record in saved { record.opens(stamp.id.session) })
+      and every record in saved { not record.settles(stamp.id) })
+
+  var server = restart(lease, saved, now)
+  server.begin(stamp, contents, 0, later)
+}
 
 // A request whose result is among the saved records is never cleared again, whatever else was
 // saved, in whatever order, and whatever happens after the restart.
@@ -21,15 +128,7 @@ pub fn is_cleared_after_restart(
   require lease > 0s
   claim if any record in saved { record.settles(id) } { not result }
 
-  var server = Server<Text, Int>.new(lease)
-  for at, record in saved {
-    invariant every earlier in saved[..at] {
-      if earlier.settles(id) { server.is_settled(id) }
-    }
-
-    _ = server.apply(record, now)
-  }
-
+  var server = restart(lease, saved, now)
   is_cleared(edit server, calls, id)
 }
 
@@ -37,14 +136,35 @@ pub fn is_cleared_after_restart(
 pub fn is_cleared(edit server: Server<Text, Int>, take calls: List<Call>, id: RequestId) -> Bool {
   claim if (old server).is_settled(id) { not result }
 
-  for call in take calls {
-    invariant if (old server).is_settled(id) { server.is_settled(id) }
+  // A result is kept, unchanged, until one of the calls closes its request.
+  claim server.is_closed(id)
+    == ((old server).is_closed(id) or any call in old calls { call.closes(id) })
+  claim if (old server).outcome(id) is not none and not server.is_closed(id) {
+    identical(server.outcome(id), (old server).outcome(id))
+  }
+
+  claim if (old server).is_settled(id) and (old server).running_digest(id) is none {
+    server.running_digest(id) is none
+  }
+
+  var was_cleared = false
+  for at, call in take calls {
+    invariant if (old server).is_settled(id) { server.is_settled(id) and not was_cleared }
+    invariant server.is_closed(id)
+      == ((old server).is_closed(id) or any earlier in (old calls)[..at] { earlier.closes(id) })
+    invariant if (old server).outcome(id) is not none and not server.is_closed(id) {
+      identical(server.outcome(id), (old server).outcome(id))
+    }
+
+    invariant if (old server).is_settled(id) and (old server).running_digest(id) is none {
+      server.running_digest(id) is none
+    }
 
     match take call {
       :open_session(random) => _ = server.open_session(random)
       :begin(stamp, contents, waiter, now) => {
         decision = server.begin(stamp, contents, waiter, now)
-        if decision is :execute(attempt) and attempt.stamp.id == id { return true }
+        if decision is :execute(attempt) and attempt.stamp.id == id { was_cleared = true }
       }
       :keep_alive(acknowledgment, now) => _ = server.keep_alive(acknowledgment, now) catch _ {
         continue
@@ -54,7 +174,7 @@ pub fn is_cleared(edit server: Server<Text, Int>, take calls: List<Call>, id: Re
     }
   }
 
-  false
+  was_cleared
 }
 
 // A snapshot rebuilds a server that has the same results, has closed the same requests, and has the
@@ -63,33 +183,5 @@ pub fn from_snapshot(original: Server<Text, Int>, now: MonotonicTime) -> Server<
   claim result.has_same_results(original)
   claim result.has_same_sessions(original)
 
-  records = original.snapshot()
-  var server = Server<Text, Int>.new(original.lease)
-  for at, record in records {
-    invariant every serial: Int {
-      server.has_expired(serial) == any earlier in records[..at] { earlier.expires(serial) }
-    }
-
-    invariant every id: SessionId {
-      server.is_open(id)
-        == (not server.has_expired(id.serial)
-          and any earlier in records[..at] { earlier.opens(id) })
-    }
-
-    invariant every id: RequestId {
-      server.is_closed(id) == any earlier in records[..at] { earlier.closes(id) }
-    }
-
-    invariant every id: RequestId {
-      if any earlier in records[..at] { earlier.settles(id) } { server.is_settled(id) }
-    }
-
-    invariant every id: RequestId {
-      server.outcome(id) is none or identical(server.outcome(id), original.outcome(id))
-    }
-
-    _ = server.apply(record, now)
-  }
-
-  server
+  restart(original.lease, original.snapshot(), now)
 }
