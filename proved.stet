@@ -14,6 +14,10 @@ pub unique type Call =
 
 spec fn Call.closes(self, id: RequestId) -> Bool { self is :apply(record, _) and record.closes(id) }
 
+spec fn Call.abandons(self, id: RequestId) -> Bool {
+  self is :abandon(attempt) and attempt.stamp.id == id
+}
+
 // A restarted server knows just what its records say, whatever their order, and however often each
 // is repeated.
 pub fn restart(lease: Duration, saved: [Record<Text>], now: MonotonicTime) -> Server<Text, Int> {
@@ -136,6 +140,12 @@ pub fn is_cleared_after_restart(
 pub fn is_cleared(edit server: Server<Text, Int>, take calls: List<Call>, id: RequestId) -> Bool {
   claim if (old server).is_settled(id) { not result }
 
+  // A running request can't be cleared again unless it's abandoned, so it gets at most one result.
+  claim if (old server).running_digest(id) is not none
+      and every call in old calls { not call.abandons(id) } {
+    not result
+  }
+
   // A result is kept, unchanged, until one of the calls closes its request.
   claim server.is_closed(id)
     == ((old server).is_closed(id) or any call in old calls { call.closes(id) })
@@ -149,6 +159,11 @@ pub fn is_cleared(edit server: Server<Text, Int>, take calls: List<Call>, id: Re
 
   var was_cleared = false
   for at, call in take calls {
+    invariant if (old server).running_digest(id) is not none
+        and every earlier in (old calls)[..at] { not earlier.abandons(id) } {
+      (server.running_digest(id) is not none or server.is_settled(id)) and not was_cleared
+    }
+
     invariant if (old server).is_settled(id) { server.is_settled(id) and not was_cleared }
     invariant server.is_closed(id)
       == ((old server).is_closed(id) or any earlier in (old calls)[..at] { earlier.closes(id) })
@@ -175,6 +190,46 @@ pub fn is_cleared(edit server: Server<Text, Int>, take calls: List<Call>, id: Re
   }
 
   was_cleared
+}
+
+pub data Waiters { told_to_wait: List<Int> = [], handed_back: List<Int> = [] }
+
+// Whatever calls are made, each of a request's waiters is either still parked on its running
+// attempt, or has been handed back exactly once, in the order that they came.
+pub fn waiters_of(
+  edit server: Server<Text, Int>,
+  take calls: List<Call>,
+  id: RequestId,
+) -> Waiters {
+  claim (old server).parked(id) + result.told_to_wait == result.handed_back + server.parked(id)
+
+  var seen = Waiters {}
+  for call in take calls {
+    invariant (old server).parked(id) + seen.told_to_wait == seen.handed_back + server.parked(id)
+
+    match take call {
+      :open_session(random) => _ = server.open_session(random)
+      :begin(stamp, contents, waiter, now) => {
+        decision = server.begin(stamp, contents, waiter, now)
+        if decision is :wait and stamp.id == id { seen.told_to_wait.push(waiter) }
+      }
+      :keep_alive(acknowledgment, now) => _ = server.keep_alive(acknowledgment, now) catch _ {
+        continue
+      }
+      :apply(record, now) => {
+        is_its_result = record is :completed(stamp, _) and stamp.id == id
+        waiters = server.apply(record, now)
+        if is_its_result { seen.handed_back.append(waiters) }
+      }
+      :abandon(attempt) => {
+        is_its_attempt = attempt.stamp.id == id
+        waiters = server.abandon(attempt)
+        if is_its_attempt { seen.handed_back.append(waiters) }
+      }
+    }
+  }
+
+  seen
 }
 
 // A snapshot rebuilds a server that has the same results, has closed the same requests, and has the
