@@ -24,9 +24,17 @@ pub fn restart(lease: Duration, saved: [Record<Text>], now: MonotonicTime) -> Se
   require lease > 0s
   claim is_rebuilt_from(result, saved)
 
+  // Each session gets a whole lease.
+  claim result.lease == lease and every id: SessionId {
+    if result.is_open(id) { result.renewed_at(id) == now }
+  }
+
   var server = Server<Text, Int>.new(lease)
   for at, record in saved {
     invariant is_rebuilt_from(server, saved[..at])
+    invariant server.lease == lease and every id: SessionId {
+      if server.is_open(id) { server.renewed_at(id) == now }
+    }
 
     _ = server.apply(record, now)
   }

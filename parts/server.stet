@@ -33,6 +33,20 @@ pub unique type Server<Reply: Owned + Copy, Waiter: Owned> {
     @has_same_results(old self) and @has_same_sessions(old self)
   }
 
+  // No lease is ever shortened, and no serial is freed for another session.
+  claim every method {
+    @lease == old @lease and every id: SessionId {
+      if (old self).renewed_at(id) is some(before) and @renewed_at(id) is some(after) {
+        after >= before
+      }
+    }
+  }
+  claim every method {
+    every serial: Int {
+      if (old self).has_used(serial) { @has_used(serial) }
+    }
+  }
+
   // An abandoned request's contents are remembered until it's closed, and no longer.
   claim every method except [abandon] {
     every id: RequestId {
@@ -82,6 +96,7 @@ pub fn Attempt.record<Reply: Owned>(self, take reply: Reply) -> Record<Reply> {
 // every saved record before you call anything else.
 pub fn Server.new(lease: Duration) -> Server<Reply, Waiter> {
   require lease > 0s
+  claim result.lease == lease
   claim every id: SessionId { not result.is_open(id) }
   claim every serial: Int { not result.has_expired(serial) }
   claim every id: RequestId {
@@ -154,6 +169,7 @@ pub fn Server.begin(
     },
   )
   claim every other: RequestId { other == stamp.id or @has_same_attempt(old self, other) }
+  claim @has_renewed_only(old self, stamp.id.session, now)
   claim @has_same_results(old self)
 
   // Whatever the rules above say, a discarded result's retry is refused, and so are other contents.
@@ -200,6 +216,7 @@ pub fn Server.keep_alive(
 
   claim @has_same_results(old self)
   claim every request: RequestId { @has_same_attempt(old self, request) }
+  claim @has_renewed_only(old self, acknowledgment.session, now)
 
   id = acknowledgment.session
   @renew(id, now)
@@ -216,8 +233,18 @@ pub fn Server.expiry_records(self, now: MonotonicTime) -> List<Record<Reply>> {
     if any record in result { record.closes(id) } { @has_lapsed(id.session.serial, now) }
   }
 
+  claim every serial: Int {
+    if @has_lapsed(serial, now) {
+      any record in result { record.expires(serial) }
+    }
+  }
+
   var lapsed = SpanSet.new()
-  for entry in @sessions.iter() {
+  for at, entry in @sessions.iter() {
+    invariant every earlier in @sessions.entries()[..at] {
+      if now - earlier.value.renewed_at >= @lease { lapsed.covers(earlier.key.serial) }
+    }
+
     invariant every serial: Int {
       if lapsed.covers(serial) { @has_lapsed(serial, now) }
     }
@@ -261,6 +288,14 @@ pub fn Server.apply(edit self, take record: Record<Reply>, now: MonotonicTime) -
   claim every id: SessionId {
     @is_open(id)
       == (not @has_expired(id.serial) and ((old self).is_open(id) or (old record).opens(id)))
+  }
+
+  claim every id: SessionId {
+    if (old record).opens(id) {
+      @has_renewed(old self, id, now)
+    } else {
+      not @is_open(id) or @renewed_at(id) == (old self).renewed_at(id)
+    }
   }
 
   match take record {
@@ -379,6 +414,7 @@ fn Server.admit(edit self, id: SessionId, now: MonotonicTime) {
   claim @is_open(id) == not @has_expired(id.serial)
   claim every other: SessionId { other == id or @is_open(other) == (old self).is_open(other) }
   claim identical(@expired, old @expired)
+  claim @has_renewed_only(old self, id, now)
 
   @last_serial = max(@last_serial, id.serial)
   if @sessions.has(id) {
@@ -400,13 +436,13 @@ fn Server.acknowledge(edit self, id: SessionId, lowest_awaited: Sequence) {
   }
 
   claim @lost_only_closed_results(old self)
-  claim @has_same_sessions(old self)
+  claim @has_same_sessions(old self) and @has_same_leases(old self)
 
   if edit @sessions.get(id) is some(session) { session.acknowledge(lowest_awaited) }
 }
 
 fn Server.complete(edit self, id: RequestId, take outcome: Outcome<Reply>) -> List<Waiter> {
-  claim @has_same_sessions(old self)
+  claim @has_same_sessions(old self) and @has_same_leases(old self)
   claim every other: RequestId { @is_closed(other) == (old self).is_closed(other) }
   claim every other: RequestId {
     if other == id and (old self).is_open(id.session) and not (old self).is_settled(id) {
@@ -434,6 +470,8 @@ fn Server.expire(edit self, span: Span) {
   claim every id: SessionId {
     @is_open(id) == ((old self).is_open(id) and not span.covers(id.serial))
   }
+
+  claim @has_same_leases(old self)
 
   lowest = SessionId { serial: span.first, token: [0; 16] }
   highest = SessionId { serial: span.last, token: [255; 16] }

@@ -26,10 +26,36 @@ pub spec fn Server.has_expired(self, serial: Int) -> Bool { @expired.covers(seri
 // Whether a serial can no longer be given to a new session.
 pub spec fn Server.has_used(self, serial: Int) -> Bool { serial <= @last_serial }
 
+// When an open session was last heard of.
+pub spec fn Server.renewed_at(self, id: SessionId) -> MonotonicTime? {
+  @sessions.value_of(id)?.renewed_at
+}
+
+// Whether an open session's lease now runs from `now`, unless it already ran from a later time.
+pub spec fn Server.has_renewed(
+  self,
+  before: Server<Reply, Waiter>,
+  id: SessionId,
+  now: MonotonicTime,
+) -> Bool {
+  not @is_open(id) or @renewed_at(id) == max(before.renewed_at(id) else now, now)
+}
+
+pub spec fn Server.has_renewed_only(
+  self,
+  before: Server<Reply, Waiter>,
+  id: SessionId,
+  now: MonotonicTime,
+) -> Bool {
+  @has_renewed(before, id, now) and every other: SessionId {
+    other == id or @renewed_at(other) == before.renewed_at(other)
+  }
+}
+
 // Whether a session has gone a whole lease without being renewed.
 pub spec fn Server.has_lapsed(self, serial: Int, now: MonotonicTime) -> Bool {
-  any entry in @sessions.entries() {
-    entry.key.serial == serial and now - entry.value.renewed_at >= @lease
+  any id: SessionId {
+    id.serial == serial and @renewed_at(id) is some(heard) and now - heard >= @lease
   }
 }
 
@@ -56,6 +82,13 @@ pub spec fn Server.has_same_results(self, before: Server<Reply, Waiter>) -> Bool
 pub spec fn Server.has_same_sessions(self, before: Server<Reply, Waiter>) -> Bool {
   (every id: SessionId { @is_open(id) == before.is_open(id) })
     and every serial: Int { @has_expired(serial) == before.has_expired(serial) }
+}
+
+// Whether each session that's still open was last heard of when it was before.
+spec fn Server.has_same_leases(self, before: Server<Reply, Waiter>) -> Bool {
+  every id: SessionId {
+    if @is_open(id) { @renewed_at(id) == before.renewed_at(id) }
+  }
 }
 
 spec fn Server.lost_only_closed_results(self, before: Server<Reply, Waiter>) -> Bool {
