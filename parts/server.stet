@@ -172,6 +172,21 @@ pub fn Server.begin(
   claim @has_renewed_only(old self, stamp.id.session, now)
   claim @has_same_results(old self)
 
+  // A client acts on the reason, so it has to be true.
+  claim if result is :refuse(why) {
+    match why {
+      :different_contents => (running_with
+            else (old self).outcome(stamp.id)?.digest
+            else (old self).abandoned_digest(stamp.id))
+          is some(first)
+        and first != given
+      :acknowledged => @is_open(stamp.id.session) and @is_closed(stamp.id)
+      :expired => @has_expired(stamp.id.session.serial)
+      :unknown_session =>
+        not @is_open(stamp.id.session) and not @has_expired(stamp.id.session.serial)
+    }
+  }
+
   // Whatever the rules above say, a discarded result's retry is refused, and so are other contents.
   claim if (old self).is_closed(stamp.id) and running_with is none { result is :refuse(_) }
   claim if ((old self).outcome(stamp.id)?.digest else running_with) is some(first)
@@ -212,6 +227,23 @@ pub fn Server.keep_alive(
   claim succeeds == (old self).is_open(acknowledgment.session)
   claim if succeeds and result is some(record) {
     record is :acknowledged(sent) and sent == acknowledgment
+  }
+
+  claim if succeeds and result is none {
+    every request: RequestId {
+      if request.session == acknowledgment.session
+          and request.sequence < acknowledgment.lowest_awaited {
+        @is_closed(request)
+      }
+    }
+  }
+
+  claim if fails {
+    if @has_expired(acknowledgment.session.serial) {
+      fails :expired
+    } else {
+      fails :unknown_session
+    }
   }
 
   claim @has_same_results(old self)

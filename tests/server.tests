@@ -1,6 +1,6 @@
 import bytes
 import json
-import runonce { Acknowledgment, Record, SessionId }
+import runonce { Acknowledgment, Record, Refusal, SessionId }
 import ./helpers { Host, stamp }
 
 test "a saved result is replayed, and only for the same contents" {
@@ -93,6 +93,15 @@ test "serials carry on after a crash" {
   expect host.open().serial == 1
   host.crash()
   expect host.open().serial == 2
+}
+
+test "each refusal says why in words" {
+  expect Refusal.all.map(why => "{why}") == [
+    "the request's number was already used for different contents",
+    "the request was already acknowledged",
+    "the session has expired",
+    "the session is unknown",
+  ]
 }
 
 test "a record reads back from bytes and from JSON" (record: Record<Text>) {
