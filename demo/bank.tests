@@ -1,4 +1,5 @@
 import runonce { Client }
+import sim
 import system { FakeDisk, FakeLog }
 import tasks
 
@@ -38,6 +39,33 @@ test "a deposit counts once, however the disk fails" {
   var after = Bank.open("data")
   expect after.receive(2, stamp, deposit) == [(2, :balance(70))]
   expect after.balance == 70
+}
+
+test "each deposit counts once, through crashes, checkpoints and a power cut" {
+  var first = Bank.open("data")
+  var client = Client<Deposit>.new(first.open_session())
+  wal.ended(first.log)
+  deposits = [1, 10].map(amount => Deposit { amount: u32(amount) })
+  stamps = deposits.map(deposit => client.start(deposit))
+
+  simulate(() => sim.with_crashes(() => {
+    var branch = Bank.open("data") catch _ { return }
+    branch.log.set_checkpoint_size(1)
+    for at, stamp in stamps {
+      _ = branch.receive(1, stamp, deposits[at]) catch _ { continue }
+      branch.tidy() catch _ { continue }
+    }
+
+    wal.ended(branch.log)
+  }))
+
+  Disk.restart(Sim.below(9))
+  var last = Bank.open("data")
+  for at, stamp in stamps {
+    expect last.receive(2, stamp, deposits[at]) is [(2, :balance(_))]
+  }
+
+  expect last.balance == 11
 }
 
 // Skipping the entry would forget a deposit's result, and let it run again.
