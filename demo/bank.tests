@@ -21,6 +21,8 @@ test "after a restart, a deposit is replayed, or refused if its session expired"
   var after = Bank.open("data")
   expected: Answer = if has_expired { :refused(:expired) } else { :balance(70) }
   expect after.receive(2, stamp, deposit) == [(2, expected)]
+  why: Refusal = if has_expired { :expired } else { :different_contents }
+  expect after.receive(3, stamp, Deposit { amount: 9 }) == [(3, :refused(why))]
   expect after.balance == 70
 }
 
@@ -39,6 +41,16 @@ test "a deposit counts once, however the disk fails" {
   var after = Bank.open("data")
   expect after.receive(2, stamp, deposit) == [(2, :balance(70))]
   expect after.balance == 70
+}
+
+test "a deposit is only abandoned if it certainly wasn't saved" {
+  var before = Bank.open("data")
+  var client = Client<Deposit>.new(before.open_session())
+  deposit = Deposit { amount: 70 }
+  stamp = client.start(deposit)
+  answers = simulate(() => before.receive(1, stamp, deposit) catch _ { [] })
+  wal.ended(before.log)
+  if answers == [(1, :try_again)] { expect Bank.open("data").balance == 0 }
 }
 
 test "each deposit counts once, through crashes, checkpoints and a power cut" {
