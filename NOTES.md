@@ -11,6 +11,8 @@
 4. My result is kept until I acknowledge it or my session expires.
 5. Once my result has been discarded, my retries of it are refused for good.
 6. My client never uses a number twice, and never acknowledges a request that it still awaits.
+7. No other client shares my session, and none can use it without all 16 random bytes of its token.
+8. A record that one release saved means the same to every later release.
 
 ## Other rules
 - Any `begin`, `keep_alive` or applied record renews its session's lease, even if the request is refused. So a restart gives each session a whole lease.
@@ -18,4 +20,4 @@
 - The acknowledgment in a stamp is saved with that request's result. One in a duplicate, or in a refused or abandoned request, is ignored, since the next stamp repeats it.
 - A running request parks its duplicates even after it's acknowledged or its session expires. They're handed back when it ends, and its result isn't kept.
 - A client that gives up on a request acknowledges it. A copy that's still on its way may run, once, until that acknowledgment is applied.
-- An abandoned request's contents are remembered only until a restart.
+- An abandoned request's contents are remembered until it's acknowledged, its session expires or the server restarts, and no longer.

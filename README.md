@@ -83,18 +83,35 @@ It prints `to 1: paid`, and then `to 1, replayed: paid`.
 - **Treat `:expired` as "outcome unknown".** The request may have run, so check before you send it again in a new session.
 
 ## What's proved
-- A request whose result has been saved and applied is never cleared again, whatever calls follow. That also holds after a restart from any list of records that includes its own.
-- A request is cleared exactly when its session is open, and it isn't running, saved, acknowledged or known to have been abandoned with other contents.
-- While a result is kept, a retry gets that result. While a request runs, a duplicate is parked, and is handed back once when the attempt ends. In both cases, contents with a different SHA-256 are refused.
-- A result is discarded only by a record that acknowledges it or expires its session, and its request is never cleared afterward. The server makes such records only from what a client acknowledged, for sessions whose leases have run out, or to repeat them in a snapshot.
-- A snapshot rebuilds a server with the same results, and the same acknowledged and expired requests.
-- A client never uses a number twice, and never acknowledges a request that it still awaits.
+- **Once only.** A request whose result has been saved and applied is never cleared again, whatever calls follow. That also holds after a restart from any list of records that includes its own. A running request isn't cleared again unless it's abandoned.
+- **New work runs.** A request is cleared exactly when its session is open, and it isn't running, saved, acknowledged or known to have been abandoned with other contents. After a restart, it's cleared exactly when the records leave its session open, and neither hold its result nor acknowledge it.
+- **Retries.** While a result is kept, a retry gets that result, and other contents are refused. That holds after a restart from records in any order, and any calls after it, until a record acknowledges the request or expires its session. From then on, its retries are refused.
+- **Duplicates.** While a request runs, a duplicate is parked, and other contents are refused. Each waiter is handed back exactly once, in order, when the attempt ends.
+- **Abandoned attempts.** Short of a restart, their contents are remembered until the request is acknowledged or its session expires, and no longer.
+- **Discarding.** A result is discarded only by a record that acknowledges it or expires its session. The server makes such records only from what a client acknowledged, for sessions whose leases have run out, or to repeat them in a snapshot. `keep_alive` returns a record whenever something new is acknowledged.
+- **Leases.** `begin`, `keep_alive` and `apply` renew their own session's lease and no other, and nothing shortens one. A restart gives each session a whole lease. `expiry_records` names every session whose lease has run out.
+- **Sessions.** A new session's token is the 16 bytes that you gave. Its serial hasn't been handed out since the restart, and belongs to no open or expired session.
+- **Refusals.** The reason that a refusal gives is true.
+- **Snapshots.** A snapshot rebuilds a server with the same results, the same acknowledged requests, and the same open and expired sessions.
+- **Clients.** A client never uses a number twice, retries just the request that it started, and never acknowledges one that it still awaits.
 
-The proofs cover calls that return, and are checked for the types used here, such as `Server<Text, Int>`. The laws about several calls are in proved.stet.
+The laws about several calls are in proved.stet.
+
+### Where the proofs stop
+- They cover calls that return, and are checked for the types used here, such as `Server<Text, Int>`.
+- They take "Your part" for granted. A restart is proved for the records that it's given, and not that your storage gives them all back. If you save two results for one request, by abandoning an attempt that was saved, a retry may get either.
+- "Other contents" means contents with a different SHA-256, and a token is only as hard to guess as your random bytes.
+- A crash forgets running and abandoned attempts, and their waiters. NOTES.md says what follows from that.
 
 ## What's only tested
-Renewing a lease, expiring every lapsed session, numbering and opening sessions, remembering an abandoned request's contents, the reason that a refusal gives, the contents that a client keeps, and the byte and JSON formats. The tests compare both sides with plain models, and simulate racing clients, lost messages, failed saves and crashes.
+- The byte and JSON formats: that values read back, and that the first release's samples are still read and written the same way. `stet check` also compares the byte formats with saved/, which covers `Record` through the demo's `Entry`.
+- That old records left beside a snapshot change nothing, and that a run of expired sessions takes one record.
+- `session_count`, `result_count`, the order of `pending`, the words of a refusal, and that `keep_alive` returns no record when nothing is new.
+- That a `Client`, a `Server` or an `Attempt` can't be copied, nor an `Attempt` forged. test/misuse.sh checks that the compiler refuses those.
+- The demo, through failed writes, crashes and a power cut.
 
-It's checked at run time that a lease is positive, that a session gets 16 random bytes, and that counters don't overflow.
+The tests also compare both sides with plain models, and simulate racing clients, lost messages, failed saves and crashes.
+
+It's checked at run time that a lease is positive, that a session gets 16 random bytes, that a stamp doesn't acknowledge its own request, and that counters don't overflow.
 
 test/scale.stet runs a million requests and a million sessions. When it was measured, a 100-byte request took about 0.2 µs for both sides together, and about 1 µs with a million results awaited.
