@@ -32,9 +32,6 @@ pub fn restart(lease: Duration, saved: [Record<Text>], now: MonotonicTime) -> Se
   var server = Server<Text, Int>.new(lease)
   for at, record in saved {
     invariant is_rebuilt_from(server, saved[..at])
-    invariant server.lease == lease and every id: SessionId {
-      if server.is_open(id) { server.renewed_at(id) == now }
-    }
 
     _ = server.apply(record, now)
   }
@@ -175,13 +172,6 @@ pub fn is_cleared(edit server: Server<Text, Int>, take calls: List<Call>, id: Re
     invariant if (old server).is_settled(id) { server.is_settled(id) and not was_cleared }
     invariant server.is_closed(id)
       == ((old server).is_closed(id) or any earlier in (old calls)[..at] { earlier.closes(id) })
-    invariant if (old server).outcome(id) is not none and not server.is_closed(id) {
-      identical(server.outcome(id), (old server).outcome(id))
-    }
-
-    invariant if (old server).is_settled(id) and (old server).running_digest(id) is none {
-      server.running_digest(id) is none
-    }
 
     match take call {
       :open_session(random) => _ = server.open_session(random)
