@@ -426,6 +426,8 @@ pub fn Server.snapshot(self) -> List<Record<Reply>> {
       }
     }
 
+    // Without this step, the invariant about open sessions needs the prover's longer search.
+    prove @is_open(entry.key)
     records.append(entry.value.records(entry.key))
   }
 

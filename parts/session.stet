@@ -62,7 +62,9 @@ fn Session.records<Reply: Owned + Copy>(self, session: SessionId) -> List<Record
   }
 
   claim any record in result { record.opens(session) }
-  claim every record in result { record.opens(session) }
+  claim every record in result {
+    every id: SessionId { record.opens(id) == (id == session) }
+  }
 
   lowest_awaited = @lowest_awaited
   var records: List<Record<Reply>> = @results.iter().map(
