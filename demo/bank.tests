@@ -88,3 +88,31 @@ test "a log with an entry that can't be read isn't opened" {
   wal.ended(before.log)
   expect Bank.open("data") fails _
 }
+
+// The deposit's entry can be read back, but never reached the disk, and the restart has no room to
+// write it again.
+test "a deposit that a power cut would undo isn't confirmed after a restart" {
+  var before = Bank.open("data")
+  var client = Client<Deposit>.new(before.open_session())
+
+  // These leave the next entry lying across two of the disk's blocks.
+  nothing = Deposit { amount: 0 }
+  for _ in 0..38 { _ = before.receive(1, client.start(nothing), nothing) }
+
+  deposit = Deposit { amount: 70 }
+  stamp = client.start(deposit)
+  Disk.failing_syncs = 1
+  Disk.failing_changes = [1, 0]  // The write works, but its sync and its removal don't.
+  expect before.receive(1, stamp, deposit) fails _
+  wal.ended(before.log)
+  Disk.kill_process()
+
+  Disk.fullness = :full
+  var after = Bank.open("data")
+  answers = after.receive(2, stamp, deposit) catch _ { [] }
+  wal.ended(after.log)
+  Disk.restart(0)
+  Disk.fullness = :not_full
+  expect Bank.open("data").balance == 0
+  expect answers.is_empty()
+}
