@@ -116,3 +116,45 @@ test "a deposit that a power cut would undo isn't confirmed after a restart" {
   expect Bank.open("data").balance == 0
   expect answers.is_empty()
 }
+
+// Returns none unless the bank gives an answer that would stop a client from retrying.
+fn Bank.final_answer(edit self, stamp: Stamp, deposit: Deposit) -> Answer? {
+  answers = @receive(1, stamp, deposit) catch _ { return none }
+  [(_, answer)] = answers else return none
+  if answer is :try_again { none } else { answer }
+}
+
+test "an answer stays true through a power cut, wherever a save fails and whatever follows" {
+  set_time_limit(120s)
+  var branch = Bank.open("data")
+  var client = Client<Deposit>.new(branch.open_session())
+
+  // What a failed sync loses depends on where in a block the entry lies, so try a block's worth.
+  nothing = Deposit { amount: 0 }
+  for _ in 0..each(0..45) { _ = branch.receive(1, client.start(nothing), nothing) }
+
+  deposit = Deposit { amount: 70 }
+  stamp = client.start(deposit)
+  Disk.failing_syncs = 1
+  Disk.failing_changes = [each(0..4), 0]
+  var heard: List<Answer?> = [branch.final_answer(stamp, deposit)]
+  Disk.failing_syncs = 0
+  Disk.failing_changes = []
+
+  if each(false, true) { Disk.fullness = :full }
+  if each(false, true) {
+    wal.ended(branch.log)
+    Disk.kill_process()
+    branch = Bank.open("data")
+  }
+
+  heard.push(branch.final_answer(stamp, deposit))
+  wal.ended(branch.log)
+  Disk.restart(0)
+
+  Disk.fullness = :not_full
+  last = Bank.open("data")
+  for answer in heard {
+    expect answer is none or (answer == :balance(70) and last.balance == 70)
+  }
+}
