@@ -1,6 +1,7 @@
 // A bank with one account, which keeps its balance and runonce's records in one log on disk.
 import bytes { Bytes }
-import runonce { Attempt, Record, Refusal, Server, SessionId, Stamp }
+import error
+import runonce { Acknowledgment, Attempt, Record, Refusal, Server, SessionId, Stamp }
 import server/wal
 
 pub type Connection = Int
@@ -30,13 +31,20 @@ pub fn Bank.open_session(edit self) -> SessionId {
   session
 }
 
-// Returns the answers to send, each with its connection.
+// Returns the answers to send, each with its connection. Fails while it isn't known what's on disk,
+// and then the client has to ask again later.
 pub fn Bank.receive(
   edit self,
   from: Connection,
   stamp: Stamp,
   deposit: Deposit,
 ) -> List<(Connection, Answer)> {
+  // A restart can read entries that a power cut would still undo, so their results have to wait.
+  if not @log.repair() {
+    @renew(stamp.id.session)
+    fail error.unavailable("the log is waiting for a repair")
+  }
+
   match @server.begin(stamp, bytes.encode(deposit), from, Clock.monotonic()) {
     :execute(attempt) => {
       (answer, parked) = @execute(attempt, deposit)
@@ -57,11 +65,17 @@ pub fn Bank.tidy(edit self) {
   })
 }
 
+// Keeps the session of a client that's turned away. One that's unknown or expired is refused later.
+fn Bank.renew(edit self, session: SessionId) {
+  nothing_new = Acknowledgment { session, lowest_awaited: 1 }
+  _ = @server.keep_alive(nothing_new, Clock.monotonic()) catch _ { return }
+}
+
 fn Bank.execute(edit self, take attempt: Attempt, deposit: Deposit) -> (Answer, List<Connection>) {
   balance = @balance + deposit.amount
-  parked = @commit(Entry { balance, record: attempt.record(balance) }) catch error {
+  parked = @commit(Entry { balance, record: attempt.record(balance) }) catch problem {
     // If the entry may be on disk, the deposit mustn't run again until a restart has read the log.
-    if not error.had_no_effect() { fail error }
+    if not problem.had_no_effect() { fail problem }
     return (:try_again, @server.abandon(attempt))
   }
 

@@ -158,3 +158,32 @@ test "an answer stays true through a power cut, wherever a save fails and whatev
     expect answer is none or (answer == :balance(70) and last.balance == 70)
   }
 }
+
+// Returns a bank that was killed during a failed save, and has restarted with no room to repair its
+// log, and a client that it knew before.
+fn restarted_on_full_disk() -> (Bank, Client<Deposit>) {
+  var before = Bank.open("data")
+  client = Client<Deposit>.new(before.open_session())
+  Disk.failing_changes = [1, 0]  // The write works, but its sync and its removal don't.
+  expect before.open_session() fails _
+  wal.ended(before.log)
+  Disk.kill_process()
+
+  Disk.fullness = :full
+  after = Bank.open("data")
+  expect not after.log.is_ok()
+  (after, client)
+}
+
+test "a client that keeps asking through a long outage keeps its session" {
+  var (branch, client) = restarted_on_full_disk()
+  deposit = Deposit { amount: 70 }
+  stamp = client.start(deposit)
+  for _ in 0..20 {
+    _ = tasks.sleep(1m)
+    expect branch.final_answer(stamp, deposit) is none
+  }
+
+  expect branch.server.expiry_records(Clock.monotonic())
+    .all(record => record is :expired(span) and span.first > stamp.id.session.serial)
+}
