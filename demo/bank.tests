@@ -187,3 +187,16 @@ test "a client that keeps asking through a long outage keeps its session" {
   expect branch.server.expiry_records(Clock.monotonic())
     .all(record => record is :expired(span) and span.first > stamp.id.session.serial)
 }
+
+test "a bank that restarted on a full disk takes new clients once there's room" {
+  var (branch, _) = restarted_on_full_disk()
+  Disk.fullness = :not_full
+  for _ in 0..60 {
+    _ = tasks.sleep(1s)
+    branch.tidy()
+  }
+
+  var client = Client<Deposit>.new(branch.open_session())
+  deposit = Deposit { amount: 70 }
+  expect branch.receive(1, client.start(deposit), deposit) == [(1, :balance(70))]
+}
