@@ -56,8 +56,10 @@ pub fn Bank.receive(
   }
 }
 
-// Expires idle sessions, and keeps the log short. A real server would call this from a timer.
+// Repairs the log, expires idle sessions, and keeps the log short. A real server would call this
+// about once a second.
 pub fn Bank.tidy(edit self) {
+  _ = @log.repair()
   records = @server.expiry_records(Clock.monotonic())
   for record in records { _ = @commit(Entry { balance: @balance, record }) }
   @log.checkpoint_if_due(put => {
