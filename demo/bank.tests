@@ -200,3 +200,17 @@ test "a bank that restarted on a full disk takes new clients once there's room" 
   deposit = Deposit { amount: 70 }
   expect branch.receive(1, client.start(deposit), deposit) == [(1, :balance(70))]
 }
+
+test "a deposit whose save was uncertain is answered once the disk works again" {
+  var branch = Bank.open("data")
+  var client = Client<Deposit>.new(branch.open_session())
+  deposit = Deposit { amount: 70 }
+  stamp = client.start(deposit)
+  Disk.syncs_before_failure = 0
+  expect branch.receive(1, stamp, deposit) fails _
+  Disk.syncs_before_failure = none
+
+  another = Deposit { amount: 30 }
+  expect branch.receive(2, client.start(another), another) == [(2, :balance(30))]
+  expect branch.receive(3, stamp, deposit) == [(3, :balance(100))]
+}
