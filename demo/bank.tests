@@ -214,3 +214,34 @@ test "a deposit whose save was uncertain is answered once the disk works again" 
   expect branch.receive(2, client.start(another), another) == [(2, :balance(30))]
   expect branch.receive(3, stamp, deposit) == [(3, :balance(100))]
 }
+
+test "once the disk works again, each deposit is answered and counts once, with no restart" {
+  var branch = Bank.open("data")
+  var client = Client<Deposit>.new(branch.open_session())
+  deposits = [1, 10].map(amount => Deposit { amount: u32(amount) })
+  stamps = deposits.map(deposit => client.start(deposit))
+  if each(false, true) { branch.log.set_checkpoint_size(1) }
+
+  // With these, the simulation's own faults fall on the recovery from an uncertain save.
+  if each(false, true) { Disk.failing_changes = [1, 0] }
+  simulate(() => {
+    for at in [0, 1, 0] {
+      _ = branch.final_answer(stamps[at], deposits[at])
+      branch.tidy() catch _ { continue }
+    }
+  })
+
+  for _ in 0..60 {
+    _ = tasks.sleep(1s)
+    branch.tidy()
+  }
+
+  answers = List.filled_by(2, at => branch.final_answer(stamps[at], deposits[at]))
+  expect answers.all(answer => answer is some(:balance(_))) and branch.balance == 11
+
+  wal.ended(branch.log)
+  Disk.restart(Sim.below(9))
+  var last = Bank.open("data")
+  for at, stamp in stamps { expect last.final_answer(stamp, deposits[at]) == answers[at] }
+  expect last.balance == 11
+}
