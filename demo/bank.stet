@@ -11,7 +11,14 @@ pub type Answer = balance(Int) | refused(Refusal) | try_again
 // One write to the log, so a crash keeps both the balance and the record, or neither.
 data Entry is Bytes { balance: Int, record: Record<Int> }
 
-pub type Bank { log: wal.BlockingLog, server: Server<Int, Connection>, balance: Int }
+pub type Bank {
+  log: wal.BlockingLog,
+  server: Server<Int, Connection>,
+  balance: Int,
+
+  // An attempt whose save failed, but whose entry may be on disk until the log is repaired.
+  uncertain: Attempt? = none,
+}
 
 pub fn Bank.open(folder: Path) -> Bank {
   var server = Server<Int, Connection>.new(lease: 10m), balance = 0
@@ -45,6 +52,9 @@ pub fn Bank.receive(
     fail error.unavailable("the log is waiting for a repair")
   }
 
+  // Its entry is now gone for good. No request has begun meanwhile, so it has no waiters.
+  if @uncertain.take() is some(attempt) { _ = @server.abandon(attempt) }
+
   match @server.begin(stamp, bytes.encode(deposit), from, Clock.monotonic()) {
     :execute(attempt) => {
       (answer, parked) = @execute(attempt, deposit)
@@ -76,9 +86,11 @@ fn Bank.renew(edit self, session: SessionId) {
 fn Bank.execute(edit self, take attempt: Attempt, deposit: Deposit) -> (Answer, List<Connection>) {
   balance = @balance + deposit.amount
   parked = @commit(Entry { balance, record: attempt.record(balance) }) catch problem {
-    // If the entry may be on disk, the deposit mustn't run again until a restart has read the log.
-    if not problem.had_no_effect() { fail problem }
-    return (:try_again, @server.abandon(attempt))
+    if problem.had_no_effect() { return (:try_again, @server.abandon(attempt)) }
+
+    // The deposit mustn't run again while its entry may be on disk.
+    @uncertain = attempt
+    fail problem
   }
 
   (:balance(balance), parked)
