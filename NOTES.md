@@ -3,6 +3,11 @@
 ## Open questions about the spec
 - **Is a repeated number with different contents refused if the first attempt was lost in a crash?** It can't be without a second write for each request, made before the request runs. We chose one write. The lost attempt changed nothing, so the number still takes effect only once.
 - **When does an acknowledgment or an expiry count?** We chose: once its record has been saved and applied. If it counted sooner, a crash could undo a refusal, and a request that was refused could still run.
+- **Should a Server ignore the attempts of one that it replaced?** Today it can't tell them from its own, so abandoning one ends a running retry of the same request, which can then run twice. README.md tells users to drop them. To enforce that, `Server.new` would need a fresh id from every caller.
+- **Should an attempt that's never ended be given up on?** Today its duplicates are parked until a restart, even after its session expires. A time limit could let a slow request run twice, so there's none. `must finish` would catch a forgotten attempt, though not a panic, and would change `record` and `apply` for every caller.
+- **Should a session expire while one of its requests runs?** Today it does, if its client is silent for a lease. The work takes effect, but a retry is told `:expired`. Sparing such sessions would let one stuck attempt keep a session for ever.
+- **Should idle time count across restarts?** Today it doesn't, so a server that always restarts within a lease never expires a session, as with the demo's command. Counting it would need saved times, and would expire clients for the server's own outage.
+- **Should all that the server keeps be limited, or at least counted?** Nothing counts waiters, or running and abandoned attempts. A client whose attempts are all abandoned adds a digest for each, since their stamps' acknowledgments are ignored. And each session whose opening was never saved splits a run of expired ones, which adds a record to every later snapshot.
 
 ## Rules that must always hold
 1. Once my request's result has been saved, it's never cleared to run again, even after a crash. A retry gets that same result.

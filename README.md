@@ -48,7 +48,7 @@ fn main() {
 ```
 It prints `to 1: paid`, and then `to 1, replayed: paid`.
 
-[demo/bank.stet](demo/bank.stet) is a fuller start, with a real log on disk, failed saves, expiry and snapshots. Each run adds 100 to its balance:
+[demo/bank.stet](demo/bank.stet) is a fuller start, with a real log on disk, failed saves, expiry and snapshots. While it doesn't know what its disk holds, it fails each request, and it carries on once the disk works again. Each run adds 100 to its balance:
 
     stet build demo/main.stet -o tmp/demo && tmp/demo tmp/bank
 
@@ -71,19 +71,21 @@ It prints `to 1: paid`, and then `to 1, replayed: paid`.
 | `keep_alive(acknowledgment, now)` | Renews a session, and may return a record. |
 | `expiry_records(now)` | Returns records that expire idle sessions. Call it from a timer. |
 | `snapshot()` | Returns records that can replace all those applied so far. |
-| `session_count()`, `result_count(session)` | Say how much is kept. The package sets no limits, so set your own if you don't trust your clients. |
+| `session_count()`, `result_count(session)` | Count open sessions and kept results, but not attempts or waiters. The package sets no limits, so set your own if you don't trust your clients. |
 
 ## Your part
 - **Save a request's record and its changes in one transaction.** An effect outside it, such as an email, can happen again after a crash.
-- **Save, then apply, then answer.** That goes for every record.
-- **End every attempt,** by applying its record or by `abandon`. Until then its duplicates stay parked.
+- **Save, then apply, then answer.** That goes for every record. After a crash, one that you can read back may still not be on disk, so make sure that it is before you answer from it.
+- **End every attempt,** by applying its record or by `abandon`, even if your handler fails or panics. Otherwise its duplicates are parked until a restart, even after its session expires.
 - **Abandon only if nothing was saved.** If a save timed out, find out how it ended, or restart once it can no longer land.
 - **After a restart, apply every saved record before you serve.** Their order doesn't matter, and nor do repeats.
 - **Run one Server for each set of records, and one Client for each session.** Tasks can share either through a `shared port`. A client that restarts opens a new session.
-- **Treat `:expired` as "outcome unknown".** The request may have run, so check before you send it again in a new session.
+- **If you replace a Server while your program runs, drop its attempts,** and first make sure that none of them can still save. Abandoning one on the new Server would end a retry that's running there, and the request could then run twice.
+- **Use an id as the waiter, and not the connection itself.** `begin` drops the waiter unless it returns `:wait`.
+- **Treat `:expired` and `:unknown_session` as "outcome unknown".** The request may have run, so check before you send it again in a new session.
 
 ## What's proved
-- **Once only.** A request whose result has been saved and applied is never cleared again, whatever calls follow. That also holds after a restart from any list of records that includes its own. A running request isn't cleared again unless it's abandoned.
+- **Once only.** A request whose result has been saved and applied is never cleared again, whatever calls follow. That also holds after a restart from any list of records that includes its own. A running request isn't cleared again unless `abandon` is given an attempt with its id.
 - **New work runs.** A request is cleared exactly when its session is open, and it isn't running, saved, acknowledged or known to have been abandoned with other contents. After a restart, it's cleared exactly when the records leave its session open, and neither hold its result nor acknowledge it.
 - **Retries.** While a result is kept, a retry gets that result, and other contents are refused. That holds after a restart from records in any order, and any calls after it, until a record acknowledges the request or expires its session. From then on, its retries are refused.
 - **Duplicates.** While a request runs, a duplicate is parked, and other contents are refused. Each waiter is handed back exactly once, in order, when the attempt ends.
@@ -91,7 +93,7 @@ It prints `to 1: paid`, and then `to 1, replayed: paid`.
 - **Discarding.** A result is discarded only by a record that acknowledges it or expires its session. The server makes such records only from what a client acknowledged, for sessions whose leases have run out, or to repeat them in a snapshot. `keep_alive` returns a record whenever something new is acknowledged.
 - **Leases.** `begin`, `keep_alive` and `apply` renew their own session's lease and no other, and nothing shortens one. A restart gives each session a whole lease. `expiry_records` names every session whose lease has run out.
 - **Sessions.** A new session's token is the 16 bytes that you gave. Its serial hasn't been handed out since the restart, and belongs to no open or expired session.
-- **Refusals.** The reason that a refusal gives is true.
+- **Refusals.** The reason that a refusal gives is true. `:expired` goes by the session's serial alone, since an expired session's token is forgotten.
 - **Snapshots.** A snapshot rebuilds a server with the same results, the same acknowledged requests, and the same open and expired sessions.
 - **Clients.** A client never uses a number twice, retries just the request that it started, and never acknowledges one that it still awaits.
 
@@ -99,7 +101,7 @@ The laws about several calls are in proved.stet.
 
 ### Where the proofs stop
 - They cover calls that return, and are checked for the types used here, such as `Server<Text, Int>`.
-- They take "Your part" for granted. A restart is proved for the records that it's given, and not that your storage gives them all back. If you save two results for one request, by abandoning an attempt that was saved, a retry may get either.
+- They take "Your part" for granted, and neither the compiler nor the package checks it. A restart is proved for the records that it's given, and not that your storage gives them all back. If you save two results for one request, by abandoning an attempt that was saved, a retry may get either.
 - "Other contents" means contents with a different SHA-256, and a token is only as hard to guess as your random bytes.
 - A crash forgets running and abandoned attempts, and their waiters. NOTES.md says what follows from that.
 
@@ -108,7 +110,7 @@ The laws about several calls are in proved.stet.
 - That old records left beside a snapshot change nothing, and that a run of expired sessions takes one record.
 - `session_count`, `result_count`, the order of `pending`, the words of a refusal, and that `keep_alive` returns no record when nothing is new.
 - That a `Client`, a `Server` or an `Attempt` can't be copied, nor an `Attempt` forged. test/misuse.sh checks that the compiler refuses those.
-- The demo, through failed writes, crashes and a power cut.
+- The demo, through failed writes, a full disk, crashes and power cuts: that a deposit counts once, stays once it's confirmed, and is answered when the disk works again.
 
 The tests also compare both sides with plain models, and simulate racing clients, lost messages, failed saves and crashes.
 

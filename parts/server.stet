@@ -139,7 +139,7 @@ pub fn Server.open_session(edit self, random: [u8]) -> (SessionId, Record<Reply>
 }
 
 // Decides what to do with a request. `contents` has to cover all that the request means, such as
-// its method and arguments. The waiter is kept only if the decision is `:wait`.
+// its method and arguments. The waiter is dropped unless the decision is `:wait`.
 pub fn Server.begin(
   edit self,
   stamp: Stamp,
@@ -350,7 +350,9 @@ pub fn Server.apply(edit self, take record: Record<Reply>, now: MonotonicTime) -
 // Ends an attempt that certainly saved nothing, so that a retry may run. Returns the waiters that
 // were parked on it, oldest first, for you to tell them to try again.
 //
-// Careful: a save that timed out may still have worked. Don't abandon it until you know.
+// Careful: a save that timed out may still have worked. Don't abandon it until you know. And only
+// pass an attempt that this Server cleared, since an earlier Server's would end a retry that's
+// running here.
 pub fn Server.abandon(edit self, take attempt: Attempt) -> List<Waiter> {
   spec ended = old attempt.stamp.id
 
