@@ -1,13 +1,8 @@
 # Notes
 
 ## Open questions about the spec
-- **Is a repeated number with different contents refused if the first attempt was lost in a crash?** It can't be without a second write for each request, made before the request runs. We chose one write. The lost attempt changed nothing, so the number still takes effect only once.
-- **When does an acknowledgment or an expiry count?** We chose: once its record has been saved and applied. If it counted sooner, a crash could undo a refusal, and a request that was refused could still run.
 - **Should a Server ignore the attempts of one that it replaced?** Today it can't tell them from its own, so abandoning one ends a running retry of the same request, which can then run twice. README.md tells users to drop them. To enforce that, `Server.new` would need a fresh id from every caller.
-- **Should an attempt that's never ended be given up on?** Today its duplicates are parked until a restart, even after its session expires. A time limit could let a slow request run twice, so there's none. `must finish` would catch a forgotten attempt, though not a panic, and would change `record` and `apply` for every caller.
 - **Should a session expire while one of its requests runs?** Today it does, if its client is silent for a lease. The work takes effect, but a retry is told `:expired`. Sparing such sessions would let one stuck attempt keep a session for ever.
-- **Should idle time count across restarts?** Today it doesn't, so a server that always restarts within a lease never expires a session, as with the demo's command. Counting it would need saved times, and would expire clients for the server's own outage.
-- **Should all that the server keeps be limited, or at least counted?** Nothing counts waiters, or running and abandoned attempts. A client whose attempts are all abandoned adds a digest for each, since their stamps' acknowledgments are ignored. And each session whose opening was never saved splits a run of expired ones, which adds a record to every later snapshot.
 
 ## Rules that must always hold
 1. Once my request's result has been saved, it's never cleared to run again, even after a crash. A retry gets that same result.
@@ -18,11 +13,17 @@
 6. My client never uses a number twice, and never acknowledges a request that it still awaits.
 7. No other client shares my session, and none can use it without all 16 random bytes of its token.
 8. A record that one release saved means the same to every later release.
+9. The list of running requests shows exactly those that are running.
 
 ## Other rules
-- Any `begin`, `keep_alive` or applied record renews its session's lease, even if the request is refused. So a restart gives each session a whole lease.
+- There's one write for each request, so contents that are lost in a crash aren't remembered, and that number may then run with other contents.
+- An acknowledgment or an expiry counts once its record is saved and applied.
+- Any `begin`, `keep_alive` or applied record renews its session's lease, even if the request is refused. So a restart gives each session a whole lease: idle time doesn't count across restarts, and a server that always restarts within a lease never expires a session.
 - A session lapses when exactly one lease has passed. It can still be renewed until `expiry_records` names it, and after that the record expires it regardless.
 - The acknowledgment in a stamp is saved with that request's result. One in a duplicate, or in a refused or abandoned request, is ignored, since the next stamp repeats it.
 - A running request parks its duplicates even after it's acknowledged or its session expires. They're handed back when it ends, and its result isn't kept.
 - A client that gives up on a request acknowledges it. A copy that's still on its way may run, once, until that acknowledgment is applied.
 - An abandoned request's contents are remembered until it's acknowledged, its session expires or the server restarts, and no longer.
+- An attempt has no time limit.
+- Running requests are listed in the order that they were cleared, whatever times were given. That includes those that are acknowledged or whose session has expired.
+- A session whose opening was never saved may cost a record in each later snapshot.
