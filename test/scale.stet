@@ -1,6 +1,6 @@
 // Times a million requests or sessions in each of the shapes that strain the bookkeeping.
 import random
-import runonce { Acknowledgment, Client, Server, SessionId, Stamp }
+import runonce { Acknowledgment, Attempt, Client, Server, SessionId, Stamp }
 
 const count = 1_000_000
 const lease = 60s
@@ -11,6 +11,8 @@ fn main() {
   one_at_a_time(now)
   all_awaited_at_once(now)
   many_sessions(now)
+  all_running_at_once(now, session_count: 1)
+  all_running_at_once(now, session_count: count)
 }
 
 fn one_at_a_time(now: MonotonicTime) {
@@ -65,14 +67,46 @@ fn many_sessions(now: MonotonicTime) {
   if server.snapshot().size != 1 { panic("expired sessions were left") }
 }
 
+fn all_running_at_once(now: MonotonicTime, session_count: Size) {
+  var server = Server<Int, Int>.new(lease), rng = random.new(1), attempts = List<Attempt>()
+  var clients = List.filled_by(session_count, _ => Client<Int>.new(open(edit server, now)))
+  stamps = List.filled_by(count, number => clients[number % session_count].start(number))
+  timed("starting requests in {session_count.with_noun("session", "sessions")}", () => {
+    for stamp in stamps { attempts.push(start(edit server, stamp, now)) }
+  })
+
+  timed("looking for lapsed sessions 20 times", () => {
+    for _ in 0..20 { sweep(edit server, now) }
+  })
+
+  rng.shuffle(edit attempts)
+  timed("saving or abandoning them, shuffled", () => {
+    while attempts.pop() is some(attempt) {
+      _ = if attempts.size % 2 == 0 {
+        server.apply(attempt.record(0), now)
+      } else {
+        server.abandon(attempt)
+      }
+    }
+  })
+
+  sweep(edit server, now + lease)
+  if server.session_count() != 0 { panic("idle sessions were left") }
+}
+
 fn open(edit server: Server<Int, Int>, now: MonotonicTime) -> SessionId {
   (session, record) = server.open_session(Random.bytes(16))
   _ = server.apply(record, now)
   session
 }
 
-fn run(edit server: Server<Int, Int>, stamp: Stamp, now: MonotonicTime) {
+fn start(edit server: Server<Int, Int>, stamp: Stamp, now: MonotonicTime) -> Attempt {
   :execute(attempt) = server.begin(stamp, contents, 0, now) else panic("a request wasn't cleared")
+  attempt
+}
+
+fn run(edit server: Server<Int, Int>, stamp: Stamp, now: MonotonicTime) {
+  attempt = start(edit server, stamp, now)
   _ = server.apply(attempt.record(0), now)
 }
 
@@ -88,7 +122,7 @@ fn rebuilt(original: Server<Int, Int>, now: MonotonicTime) -> Server<Int, Int> {
 }
 
 fn timed<E>(what: Str, work: fn() fails E) fails E {
-  start = Clock.monotonic()
+  began = Clock.monotonic()
   work()
-  Console.print("{what}: {(Clock.monotonic() - start).ms()} ms")
+  Console.print("{what}: {(Clock.monotonic() - began).ms()} ms")
 }
