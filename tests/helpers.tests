@@ -2,7 +2,7 @@ import bytes
 import runonce { Attempt, Record, RequestId, Sequence, Server, SessionId, Stamp }
 import tasks
 
-pub const lease = 60s
+pub const lease = 100s
 
 // A server, and the records that it has saved, which are all that survives a crash.
 pub type Host { pub server: Server<Text, Int>, pub disk: List<List<u8>> = [] }
