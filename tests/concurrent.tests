@@ -29,7 +29,12 @@ fn TicketOffice.receive(edit self, stamp: Stamp, contents: Str) -> Call {
 
 fn TicketOffice.end(edit self, take call: Call, ending: Ending) {
   Call { number, crashes_before, decision } = take call
-  if crashes_before != @crashes { return }
+  if crashes_before != @crashes {
+    // The Server was replaced, so the handler saves nothing, and only cleans up.
+    if take decision is :execute(attempt) { expect @host.server.abandon(attempt).is_empty() }
+    return
+  }
+
   match take decision {
     :execute(attempt) => @sell(attempt, number, ending)
     :wait => {}

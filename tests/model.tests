@@ -50,11 +50,24 @@ fn Model.end(edit self, id: RequestId, take state: State) -> List<Int> {
   waiters
 }
 
+// A result counts whichever Server cleared it, and ends any attempt that's running for its request.
+fn Model.save_late(edit self, id: RequestId, contents: Str, reply: Str) -> List<Int> {
+  earlier = copy @requests.first_where(request => request.id == id)?.state
+  @requests.retain(request => request.id != id)
+  @requests.push(ModelRequest { id, contents, state: :saved(reply) })
+  if earlier is some(:running(waiters)) { waiters } else { [] }
+}
+
+unique type Handler { attempt: Attempt, contents: Text }
+
 type World {
   rng: random.Rng,
   host: Host,
   model: Model = Model {},
-  attempts: List<Attempt> = [],
+  running: List<Handler> = [],
+
+  // These still hold an attempt, though it has ended or its Server has been replaced.
+  stale: List<Handler> = [],
   step: Int = 0,
 }
 
@@ -73,15 +86,15 @@ fn World.send(edit self) {
   contents = if @rng.below(5) == 0 { "odd" } else { "usual" }
   expected = @model.ask(request.id, contents, @step)
   if expected == "execute" {
-    @attempts.push(@host.start(request, contents))
+    @running.push(Handler { attempt: @host.start(request, contents), contents })
   } else {
     expect @host.ask(request, contents, @step) == expected
   }
 }
 
 fn World.end_attempt(edit self) {
-  if @attempts.is_empty() { return }
-  attempt = @attempts.swap_remove(@rng.below(@attempts.size))
+  if @running.is_empty() { return }
+  Handler { attempt, contents } = @running.swap_remove(@rng.below(@running.size))
   id = attempt.stamp.id
   if @rng.below(4) == 0 {
     expect @host.server.abandon(attempt) == @model.end(id, :abandoned)
@@ -96,6 +109,27 @@ fn World.end_attempt(edit self) {
     @crash()
   } else {
     expect @host.commit(attempt.record(reply)) == waiters
+  }
+
+  @stale.push(Handler { attempt, contents })
+}
+
+fn World.end_stale_attempt(edit self) {
+  if @stale.is_empty() { return }
+  latest = @stale.size - 1 - @rng.below(min(@stale.size, 4))
+  Handler { attempt, contents } = @stale.remove(latest)
+  id = attempt.stamp.id
+  is_saved = @model.requests.any(request => request.id == id and request.state is :saved(_))
+  if is_saved or @rng.below(4) > 0 {
+    expect @host.server.abandon(attempt).is_empty()
+    return
+  }
+
+  reply = "late result {@step}"
+  @model.hear(id.session, attempt.stamp.lowest_awaited)
+  expect @host.commit(attempt.record(reply)) == @model.save_late(id, contents, reply)
+  if @running.find_where(handler => handler.attempt.stamp.id == id) is some(at) {
+    @stale.push(@running.swap_remove(at))
   }
 }
 
@@ -125,7 +159,7 @@ fn World.wait_and_sweep(edit self) {
 fn World.crash(edit self) {
   @rng.shuffle(edit @host.disk)
   @host.crash()
-  @attempts.clear()
+  @stale.append(replace(edit @running, []))
   @model.requests.retain(request => request.state is :saved(_))
   for edit session in @model.sessions { session.idle = 0s }
 }
@@ -147,13 +181,14 @@ test "a server agrees with the model, through crashes and snapshots" (seed: Int)
   world.open()
   for step in 0..300 {
     world.step = step
-    match world.rng.below(40) {
+    match world.rng.below(44) {
       0 => world.crash()
       1 => world.host.compact()
       2..=3 => world.open()
       4..=5 => world.wait_and_sweep()
       6..=7 => world.keep_alive()
       8..=15 => world.end_attempt()
+      16..=19 => world.end_stale_attempt()
       else => world.send()
     }
 
