@@ -1,7 +1,6 @@
 # Notes
 
 ## Open questions about the spec
-- **Should a Server ignore the attempts of one that it replaced?** Today it can't tell them from its own, so abandoning one ends a running retry of the same request, which can then run twice. README.md tells users to drop them. To enforce that, `Server.new` would need a fresh id from every caller.
 - **Should a session expire while one of its requests runs?** Today it does, if its client is silent for a lease. The work takes effect, but a retry is told `:expired`. Sparing such sessions would let one stuck attempt keep a session for ever.
 
 ## Rules that must always hold
@@ -14,6 +13,7 @@
 7. No other client shares my session, and none can use it without all 16 random bytes of its token.
 8. A record that one release saved means the same to every later release.
 9. The list of running requests shows exactly those that are running.
+10. Abandoning an attempt never ends any attempt but that one.
 
 ## Other rules
 - There's one write for each request, so contents that are lost in a crash aren't remembered, and that number may then run with other contents.

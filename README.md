@@ -12,7 +12,9 @@ import local/runonce { Client, Record, Server }
 
 fn main() {
   var disk = List<List<u8>>()  // This stands for your database or log.
-  var server = Server<Text, Int>.new(lease: 10m)  // Replies are Texts, and connections are Ints.
+
+  // Replies are Texts, and connections are Ints.
+  var server = Server<Text, Int>.new(lease: 10m, random: Random.bytes(16))
   connection = 1
 
   (session, opened) = server.open_session(Random.bytes(16))
@@ -36,7 +38,7 @@ fn main() {
     }
 
     // The server crashes, and rebuilds itself.
-    server = Server.new(lease: 10m)
+    server = Server.new(lease: 10m, random: Random.bytes(16))
     for saved in disk {
       record = bytes.try_decode<Record<Text>>(saved) else panic("a record is damaged")
       _ = server.apply(record, Clock.monotonic())
@@ -63,11 +65,12 @@ It prints `to 1: paid`, and then `to 1, replayed: paid`.
 
 | `Server<Reply, Waiter>` | What it does |
 |-|-|
+| `Server.new(lease, random)` | Makes an empty server, which knows its own attempts by those 16 random bytes. |
 | `open_session(random)` | Returns a new session's id, and its record. |
 | `begin(stamp, contents, waiter, now)` | Returns `:execute(attempt)`, `:wait`, `:replay(reply)` or `:refuse(why)`. |
 | `attempt.record(reply)` | Returns the record to save with the request's changes. |
 | `apply(record, now)` | Takes in a saved record, and returns any waiters to answer. |
-| `abandon(attempt)` | Ends an attempt that saved nothing, and returns its waiters, who should retry. |
+| `abandon(attempt)` | Ends an attempt that saved nothing, and returns its waiters, who should retry. It changes nothing if the attempt has ended, or another Server cleared it. |
 | `keep_alive(acknowledgment, now)` | Renews a session, and may return a record. |
 | `expiry_records(now)` | Returns records that expire idle sessions. Call it from a timer. |
 | `snapshot()` | Returns records that can replace all those applied so far. |
@@ -80,16 +83,17 @@ It prints `to 1: paid`, and then `to 1, replayed: paid`.
 - **Abandon only if nothing was saved.** If a save timed out, find out how it ended, or restart once it can no longer land.
 - **After a restart, apply every saved record before you serve.** Their order doesn't matter, and nor do repeats.
 - **Run one Server for each set of records, and one Client for each session.** Tasks can share either through a `shared port`. A client that restarts opens a new session.
-- **If you replace a Server while your program runs, drop its attempts,** and first make sure that none of them can still save. Abandoning one on the new Server would end a retry that's running there, and the request could then run twice.
+- **Give each Server fresh random bytes.** Two that share them can take each other's attempts for their own.
+- **If you replace a Server while your program runs, first make sure that none of its attempts can still save.** A saved result counts wherever it's applied, whichever Server cleared it.
 - **Use an id as the waiter, and not the connection itself.** `begin` drops the waiter unless it returns `:wait`.
 - **Treat `:expired` and `:unknown_session` as "outcome unknown".** The request may have run, so check before you send it again in a new session.
 
 ## What's proved
-- **Once only.** A request whose result has been saved and applied is never cleared again, whatever calls follow. That also holds after a restart from any list of records that includes its own. A running request isn't cleared again unless `abandon` is given an attempt with its id.
+- **Once only.** A request whose result has been saved and applied is never cleared again, whatever calls follow. That also holds after a restart from any list of records that includes its own. A running request isn't cleared again unless its own attempt is abandoned.
 - **New work runs.** A request is cleared exactly when its session is open, and it isn't running, saved, acknowledged or known to have been abandoned with other contents. After a restart, it's cleared exactly when the records leave its session open, and neither hold its result nor acknowledge it.
 - **Retries.** While a result is kept, a retry gets that result, and other contents are refused. That holds after a restart from records in any order, and any calls after it, until a record acknowledges the request or expires its session. From then on, its retries are refused.
 - **Duplicates.** While a request runs, a duplicate is parked, and other contents are refused. Each waiter is handed back exactly once, in order, when the attempt ends.
-- **Abandoned attempts.** Short of a restart, their contents are remembered until the request is acknowledged or its session expires, and no longer.
+- **Abandoned attempts.** `abandon` ends only the attempt that it's given. If that has already ended, or was cleared by a Server with other random bytes, it changes nothing and returns no waiters. Otherwise, short of a restart, its contents are remembered until the request is acknowledged or its session expires, and no longer.
 - **Discarding.** A result is discarded only by a record that acknowledges it or expires its session. The server makes such records only from what a client acknowledged, for sessions whose leases have run out, or to repeat them in a snapshot. `keep_alive` returns a record whenever something new is acknowledged.
 - **Leases.** `begin`, `keep_alive` and `apply` renew their own session's lease and no other, and nothing shortens one. A restart gives each session a whole lease. `expiry_records` names every session whose lease has run out.
 - **Sessions.** A new session's token is the 16 bytes that you gave. Its serial hasn't been handed out since the restart, and belongs to no open or expired session.
@@ -114,6 +118,6 @@ The laws about several calls are in proved.stet.
 
 The tests also compare both sides with plain models, and simulate racing clients, lost messages, failed saves and crashes.
 
-It's checked at run time that a lease is positive, that a session gets 16 random bytes, that a stamp doesn't acknowledge its own request, and that counters don't overflow.
+It's checked at run time that a lease is positive, that a Server and a session each get 16 random bytes, that a stamp doesn't acknowledge its own request, and that counters don't overflow.
 
 test/scale.stet runs a million requests and a million sessions. When it was measured, a 100-byte request took about 0.2 µs for both sides together, and about 1 µs with a million results awaited.

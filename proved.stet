@@ -14,13 +14,19 @@ pub unique type Call =
 
 spec fn Call.closes(self, id: RequestId) -> Bool { self is :apply(record, _) and record.closes(id) }
 
-spec fn Call.abandons(self, id: RequestId) -> Bool {
-  self is :abandon(attempt) and attempt.stamp.id == id
+// Whether a call abandons the very attempt that a server is running for a request.
+spec fn Call.abandons(self, server: Server<Text, Int>, id: RequestId) -> Bool {
+  self is :abandon(attempt) and attempt.stamp.id == id and server.is_running(attempt)
 }
 
 // A restarted server knows just what its records say, whatever their order, and however often each
 // is repeated.
-pub fn restart(lease: Duration, saved: [Record<Text>], now: MonotonicTime) -> Server<Text, Int> {
+pub fn restart(
+  lease: Duration,
+  random: [u8; 16],
+  saved: [Record<Text>],
+  now: MonotonicTime,
+) -> Server<Text, Int> {
   require lease > 0s
   claim is_rebuilt_from(result, saved)
 
@@ -29,7 +35,7 @@ pub fn restart(lease: Duration, saved: [Record<Text>], now: MonotonicTime) -> Se
     if result.is_open(id) { result.renewed_at(id) == now }
   }
 
-  var server = Server<Text, Int>.new(lease)
+  var server = Server<Text, Int>.new(lease, random)
   for at, record in saved {
     invariant is_rebuilt_from(server, saved[..at])
 
@@ -66,6 +72,7 @@ pub spec fn is_rebuilt_from(server: Server<Text, Int>, saved: [Record<Text>]) ->
 // refused, until a record closes it. From then on, every retry is refused.
 pub fn retry_after_restart(
   lease: Duration,
+  random: [u8; 16],
   saved: [Record<Text>],
   now: MonotonicTime,
   take calls: List<Call>,
@@ -88,7 +95,7 @@ pub fn retry_after_restart(
 
   claim if was_closed or (is_saved and is_closed) { result is :refuse(_) }
 
-  var server = restart(lease, saved, now)
+  var server = restart(lease, random, saved, now)
   _ = is_cleared(edit server, calls, stamp.id)
   server.begin(stamp, contents, 0, later)
 }
@@ -110,6 +117,7 @@ pub spec fn answers(
 // nothing of the request, it's cleared.
 pub fn first_try_after_restart(
   lease: Duration,
+  random: [u8; 16],
   saved: [Record<Text>],
   now: MonotonicTime,
   stamp: Stamp,
@@ -121,7 +129,7 @@ pub fn first_try_after_restart(
     == ((any record in saved { record.opens(stamp.id.session) })
       and every record in saved { not record.settles(stamp.id) })
 
-  var server = restart(lease, saved, now)
+  var server = restart(lease, random, saved, now)
   server.begin(stamp, contents, 0, later)
 }
 
@@ -129,6 +137,7 @@ pub fn first_try_after_restart(
 // saved, in whatever order, and whatever happens after the restart.
 pub fn is_cleared_after_restart(
   lease: Duration,
+  random: [u8; 16],
   saved: [Record<Text>],
   now: MonotonicTime,
   take calls: List<Call>,
@@ -137,7 +146,7 @@ pub fn is_cleared_after_restart(
   require lease > 0s
   claim if any record in saved { record.settles(id) } { not result }
 
-  var server = restart(lease, saved, now)
+  var server = restart(lease, random, saved, now)
   is_cleared(edit server, calls, id)
 }
 
@@ -145,9 +154,10 @@ pub fn is_cleared_after_restart(
 pub fn is_cleared(edit server: Server<Text, Int>, take calls: List<Call>, id: RequestId) -> Bool {
   claim if (old server).is_settled(id) { not result }
 
-  // A running request can't be cleared again unless it's abandoned, so it gets at most one result.
+  // A running request can't be cleared again unless its own attempt is abandoned, so it gets at
+  // most one result.
   claim if (old server).running_digest(id) is not none
-      and every call in old calls { not call.abandons(id) } {
+      and every call in old calls { not call.abandons(old server, id) } {
     not result
   }
 
@@ -165,8 +175,9 @@ pub fn is_cleared(edit server: Server<Text, Int>, take calls: List<Call>, id: Re
   var was_cleared = false
   for at, call in take calls {
     invariant if (old server).running_digest(id) is not none
-        and every earlier in (old calls)[..at] { not earlier.abandons(id) } {
-      (server.running_digest(id) is not none or server.is_settled(id)) and not was_cleared
+        and every earlier in (old calls)[..at] { not earlier.abandons(old server, id) } {
+      (server.attempt_number(id) == (old server).attempt_number(id) or server.is_settled(id))
+        and not was_cleared
     }
 
     invariant if (old server).is_settled(id) { server.is_settled(id) and not was_cleared }
@@ -188,6 +199,23 @@ pub fn is_cleared(edit server: Server<Text, Int>, take calls: List<Call>, id: Re
   }
 
   was_cleared
+}
+
+// Whatever two servers hold, an attempt that one cleared means nothing to the other, so long as
+// they were made from different random bytes.
+pub fn abandon_elsewhere(
+  edit clearing: Server<Text, Int>,
+  edit other: Server<Text, Int>,
+  stamp: Stamp,
+  contents: [u8],
+  now: MonotonicTime,
+) -> List<Int> {
+  claim if (old clearing).identity() != (old other).identity() {
+    result.is_empty() and identical(other, old other)
+  }
+
+  :execute(attempt) = clearing.begin(stamp, contents, 0, now) else return []
+  other.abandon(attempt)
 }
 
 pub data Waiters { told_to_wait: List<Int> = [], handed_back: List<Int> = [] }
@@ -232,9 +260,13 @@ pub fn waiters_of(
 
 // A snapshot rebuilds a server that has the same results, has closed the same requests, and has the
 // same sessions open and expired.
-pub fn from_snapshot(original: Server<Text, Int>, now: MonotonicTime) -> Server<Text, Int> {
+pub fn from_snapshot(
+  original: Server<Text, Int>,
+  random: [u8; 16],
+  now: MonotonicTime,
+) -> Server<Text, Int> {
   claim result.has_same_results(original)
   claim result.has_same_sessions(original)
 
-  restart(original.lease, original.snapshot(), now)
+  restart(original.lease, random, original.snapshot(), now)
 }

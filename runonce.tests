@@ -2,7 +2,7 @@
 
 test "a long session forgets its abandoned attempts as they're acknowledged" {
   now = Clock.monotonic()
-  var server = Server<Text, Int>.new(60s)
+  var server = Server<Text, Int>.new(60s, Random.bytes(16))
   (id, opened) = server.open_session(Random.bytes(16))
   _ = server.apply(opened, now)
 

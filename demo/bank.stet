@@ -21,7 +21,7 @@ pub type Bank {
 }
 
 pub fn Bank.open(folder: Path) -> Bank {
-  var server = Server<Int, Connection>.new(lease: 10m), balance = 0
+  var server = Server<Int, Connection>.new(lease: 10m, random: Random.bytes(16)), balance = 0
   log = wal.open_blocking(folder, "bank", saved => {
     entry = bytes.try_decode<Entry>(saved) else return false
     balance = entry.balance

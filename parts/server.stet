@@ -5,6 +5,8 @@ part of runonce
 // such as a connection's id. A Server is unique because a copy would clear the same requests again.
 pub unique type Server<Reply: Owned + Copy, Waiter: Owned> {
   pub readonly lease: Duration,
+  token: Token,  // Tells this Server's attempts from those of one with the same records and calls.
+  last_attempt: Int where it >= 0,
   last_serial: Int where it >= 0,
   sessions: SortedMap<SessionId, Session<Reply>>,
   expired: SpanSet,
@@ -47,6 +49,9 @@ pub unique type Server<Reply: Owned + Copy, Waiter: Owned> {
     }
   }
 
+  // No attempt's number is freed for another.
+  claim every method { @token == old @token and @last_attempt >= old @last_attempt }
+
   // An abandoned request's contents are remembered until it's closed, and no longer.
   claim every method except [abandon] {
     every id: RequestId {
@@ -54,7 +59,8 @@ pub unique type Server<Reply: Owned + Copy, Waiter: Owned> {
     }
   }
 
-type Running<Waiter: Owned> { digest: Digest, parked: List<Waiter> }
+type Token = [u8; 16]
+type Running<Waiter: Owned> { attempt_number: Int, digest: Digest, parked: List<Waiter> }
 
 pub unique type Decision<Reply: Owned> =
   | execute(Attempt)  // Do the work, and end the attempt as `Attempt` describes.
@@ -80,7 +86,12 @@ Refusal is Shown {
 
 // Clearance to run one request. Its duplicates are parked until you either save and apply its
 // `record`, or pass it to `Server.abandon`.
-pub unique type Attempt { pub readonly stamp: Stamp, pub readonly digest: Digest }
+pub unique type Attempt {
+  pub readonly stamp: Stamp,
+  pub readonly digest: Digest,
+  server: Token,
+  number: Int,  // Counts that Server's attempts, from 1.
+}
 
 // Returns the record to save in the same transaction as the request's own changes.
 pub fn Attempt.record<Reply: Owned>(self, take reply: Reply) -> Record<Reply> {
@@ -92,11 +103,13 @@ pub fn Attempt.record<Reply: Owned>(self, take reply: Reply) -> Record<Reply> {
   :completed(@stamp, Outcome { digest: @digest, reply })
 }
 
-// A session may expire once nothing has been heard of it for `lease`. After a restart, `apply`
-// every saved record before you call anything else.
-pub fn Server.new(lease: Duration) -> Server<Reply, Waiter> {
-  require lease > 0s
+// A session may expire once nothing has been heard of it for `lease`. Each Server needs 16 fresh
+// random bytes, such as `Random.bytes(16)`, by which it knows its own attempts. After a restart,
+// `apply` every saved record before you call anything else.
+pub fn Server.new(lease: Duration, random: [u8]) -> Server<Reply, Waiter> {
+  require lease > 0s, random.size == 16
   claim result.lease == lease
+  claim every at in 0..16 { result.identity()[at] == random[at] }
   claim every id: SessionId { not result.is_open(id) }
   claim every serial: Int { not result.has_expired(serial) }
   claim every id: RequestId {
@@ -107,6 +120,8 @@ pub fn Server.new(lease: Duration) -> Server<Reply, Waiter> {
 
   Server {
     lease,
+    token: token_of(random),
+    last_attempt: 0,
     last_serial: 0,
     sessions: SortedMap.new(),
     expired: SpanSet.new(),
@@ -131,10 +146,8 @@ pub fn Server.open_session(edit self, random: [u8]) -> (SessionId, Record<Reply>
   claim @has_same_results(old self)
   claim every id: RequestId { @has_same_attempt(old self, id) }
 
-  var token: [u8; 16] = [0; 16]
-  for at, byte in random { token[at] = byte }
   @last_serial += 1
-  id = SessionId { serial: @last_serial, token }
+  id = SessionId { serial: @last_serial, token: token_of(random) }
   (id, :opened(id))
 }
 
@@ -159,6 +172,11 @@ pub fn Server.begin(
   claim (result is :replay(_)) == ((old self).outcome(stamp.id)?.digest == given)
   claim if result is :replay(reply) { identical(some(reply), (old self).outcome(stamp.id)?.reply) }
   claim if result is :execute(attempt) { attempt.stamp == stamp and attempt.digest == given }
+  claim if result is :execute(attempt) {
+    @is_running(attempt) and @has_cleared(attempt) and not (old self).has_cleared(attempt)
+  }
+
+  claim result is :execute(_) or @attempt_number(stamp.id) == (old self).attempt_number(stamp.id)
   claim @running_digest(stamp.id) == if result is :execute(_) { some(given) } else { running_with }
   claim identical(
     @parked(stamp.id),
@@ -214,8 +232,9 @@ pub fn Server.begin(
     return :refuse(:different_contents)
   }
 
-  @running[id] = Running { digest, parked: [] }
-  :execute(Attempt { stamp, digest })
+  @last_attempt += 1
+  @running[id] = Running { attempt_number: @last_attempt, digest, parked: [] }
+  :execute(Attempt { stamp, digest, server: @token, number: @last_attempt })
 }
 
 // Renews a session's lease. Returns a record to save and apply, unless nothing new is acknowledged.
@@ -348,19 +367,24 @@ pub fn Server.apply(edit self, take record: Record<Reply>, now: MonotonicTime) -
 }
 
 // Ends an attempt that certainly saved nothing, so that a retry may run. Returns the waiters that
-// were parked on it, oldest first, for you to tell them to try again.
+// were parked on it, oldest first, for you to tell them to try again. Nothing changes if the
+// attempt has already ended, or another Server cleared it.
 //
-// Careful: a save that timed out may still have worked. Don't abandon it until you know. And only
-// pass an attempt that this Server cleared, since an earlier Server's would end a retry that's
-// running here.
+// Careful: a save that timed out may still have worked. Don't abandon it until you know.
 pub fn Server.abandon(edit self, take attempt: Attempt) -> List<Waiter> {
   spec ended = old attempt.stamp.id
+  spec was_running = (old self).is_running(old attempt)
 
-  claim @running_digest(ended) is none and identical(result, (old self).parked(ended))
+  claim if was_running {
+    @running_digest(ended) is none and identical(result, (old self).parked(ended))
+  } else {
+    identical(self, old self) and result.is_empty()
+  }
+
   claim every other: RequestId { other == ended or @has_same_attempt(old self, other) }
   claim every other: RequestId {
     @abandoned_digest(other)
-      == if other == ended and @is_open(ended.session) and not @is_closed(ended) {
+      == if was_running and other == ended and @is_open(ended.session) and not @is_closed(ended) {
         some(old attempt.digest)
       } else {
         (old self).abandoned_digest(other)
@@ -370,6 +394,7 @@ pub fn Server.abandon(edit self, take attempt: Attempt) -> List<Waiter> {
   claim @has_same_results(old self)
 
   id = attempt.stamp.id
+  if attempt.server != @token or @running.get(id)?.attempt_number != attempt.number { return [] }
   if edit @sessions.get(id.session) is some(session) {
     session.abandon(id.sequence, attempt.digest)
   }
@@ -523,4 +548,12 @@ fn Server.why_missing(self, id: SessionId) -> Refusal {
 fn Server.release(edit self, id: RequestId) -> List<Waiter> {
   running = @running.swap_remove(id) else return []
   running.parked
+}
+
+fn token_of(random: [u8]) -> Token {
+  proved require random.size == 16
+
+  var token: Token = [0; 16]
+  for at, byte in random { token[at] = byte }
+  token
 }

@@ -59,6 +59,22 @@ pub spec fn Server.has_lapsed(self, serial: Int, now: MonotonicTime) -> Bool {
   }
 }
 
+// The random bytes that a server was made from.
+pub spec fn Server.identity(self) -> [u8; 16] { @token }
+
+// Whether an attempt bears this server's token, and a number that it has already given out.
+pub spec fn Server.has_cleared(self, attempt: Attempt) -> Bool {
+  attempt.server == @token and attempt.number <= @last_attempt
+}
+
+// Whether this very attempt is running here, and not just another at the same request.
+pub spec fn Server.is_running(self, attempt: Attempt) -> Bool {
+  attempt.server == @token and @attempt_number(attempt.stamp.id) == attempt.number
+}
+
+// Where a request's attempt came among those that this server cleared, if it's running.
+pub spec fn Server.attempt_number(self, id: RequestId) -> Int? { @running.get(id)?.attempt_number }
+
 // The digest of a request's contents, if it's running.
 pub spec fn Server.running_digest(self, id: RequestId) -> Digest? { @running.get(id)?.digest }
 
@@ -98,7 +114,9 @@ spec fn Server.lost_only_closed_results(self, before: Server<Reply, Waiter>) -> 
 }
 
 pub spec fn Server.has_same_attempt(self, before: Server<Reply, Waiter>, id: RequestId) -> Bool {
-  @running_digest(id) == before.running_digest(id) and identical(@parked(id), before.parked(id))
+  @attempt_number(id) == before.attempt_number(id)
+    and @running_digest(id) == before.running_digest(id)
+    and identical(@parked(id), before.parked(id))
 }
 
 // Whether a record shows that a session was opened.

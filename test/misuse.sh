@@ -24,7 +24,7 @@ for type in 'Client<Int>' 'Server<Int, Int>' Attempt; do
   refused unmet-trait "pub fn duplicate(value: $type) -> $type { copy value }"
 done
 
-refused private-field 'pub fn forge(a: Attempt) -> Attempt { Attempt { stamp: a.stamp, digest: a.digest } }'
+refused private-field 'pub fn forge(a: Attempt) -> Attempt { Attempt { stamp: a.stamp, digest: a.digest, server: [0; 16], number: 1 } }'
 refused private-field 'pub fn relabel(edit a: Attempt, b: Attempt) { a.stamp = b.stamp }'
 refused private-field 'pub fn relabel(edit a: Attempt, b: Attempt) { a.digest = b.digest }'
 refused private-field 'pub fn rehome(edit client: Client<Int>, id: SessionId) { client.session = id }'

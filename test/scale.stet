@@ -16,7 +16,7 @@ fn main() {
 }
 
 fn one_at_a_time(now: MonotonicTime) {
-  var server = Server<Int, Int>.new(lease)
+  var server = Server<Int, Int>.new(lease, Random.bytes(16))
   var client = Client<Int>.new(open(edit server, now))
   timed("requests, one at a time", () => {
     for number in 0..count {
@@ -30,7 +30,7 @@ fn one_at_a_time(now: MonotonicTime) {
 }
 
 fn all_awaited_at_once(now: MonotonicTime) {
-  var server = Server<Int, Int>.new(lease), rng = random.new(1)
+  var server = Server<Int, Int>.new(lease, Random.bytes(16)), rng = random.new(1)
   var client = Client<Int>.new(open(edit server, now))
   var stamps = List.filled_by(count, number => client.start(number))
   rng.shuffle(edit stamps)
@@ -52,7 +52,7 @@ fn all_awaited_at_once(now: MonotonicTime) {
 }
 
 fn many_sessions(now: MonotonicTime) {
-  var server = Server<Int, Int>.new(lease), sessions = List<SessionId>()
+  var server = Server<Int, Int>.new(lease, Random.bytes(16)), sessions = List<SessionId>()
   timed("opening sessions", () => {
     sessions = List.filled_by(count, _ => open(edit server, now))
   })
@@ -68,7 +68,9 @@ fn many_sessions(now: MonotonicTime) {
 }
 
 fn all_running_at_once(now: MonotonicTime, session_count: Size) {
-  var server = Server<Int, Int>.new(lease), rng = random.new(1), attempts = List<Attempt>()
+  var server = Server<Int, Int>.new(lease, Random.bytes(16))
+  var rng = random.new(1)
+  var attempts = List<Attempt>()
   var clients = List.filled_by(session_count, _ => Client<Int>.new(open(edit server, now)))
   stamps = List.filled_by(count, number => clients[number % session_count].start(number))
   timed("starting requests in {session_count.with_noun("session", "sessions")}", () => {
@@ -116,7 +118,7 @@ fn sweep(edit server: Server<Int, Int>, now: MonotonicTime) {
 }
 
 fn rebuilt(original: Server<Int, Int>, now: MonotonicTime) -> Server<Int, Int> {
-  var server = Server<Int, Int>.new(lease)
+  var server = Server<Int, Int>.new(lease, Random.bytes(16))
   for record in original.snapshot() { _ = server.apply(record, now) }
   server
 }

@@ -3,7 +3,7 @@ import ./helpers { Host, lease, pass, stamp }
 
 test "a lease runs out exactly on time, and an earlier time doesn't shorten it" {
   start = Clock.monotonic()
-  var server = Server<Text, Int>.new(lease)
+  var server = Server<Text, Int>.new(lease, Random.bytes(16))
   (session, record) = server.open_session(Random.bytes(16))
   _ = server.apply(record, start)
   _ = server.keep_alive(Acknowledgment { session, lowest_awaited: 1 }, start - 10s)

@@ -7,7 +7,7 @@ pub const lease = 100s
 // A server, and the records that it has saved, which are all that survives a crash.
 pub type Host { pub server: Server<Text, Int>, pub disk: List<List<u8>> = [] }
 
-pub fn Host.new() -> Host { Host { server: Server.new(lease) } }
+pub fn Host.new() -> Host { Host { server: Server.new(lease, Random.bytes(16)) } }
 
 pub fn Host.save(edit self, record: Record<Text>) { @disk.push(bytes.encode(record)) }
 
@@ -17,7 +17,7 @@ pub fn Host.commit(edit self, record: Record<Text>) -> List<Int> {
 }
 
 pub fn Host.crash(edit self) {
-  @server = Server.new(lease)
+  @server = Server.new(lease, Random.bytes(16))
   for saved in @disk {
     record = bytes.try_decode<Record<Text>>(saved) else panic("a record didn't read back")
     _ = @server.apply(record, Clock.monotonic())
@@ -33,6 +33,17 @@ pub fn Host.open(edit self) -> SessionId {
 pub fn Host.sweep(edit self) {
   records = @server.expiry_records(Clock.monotonic())
   for record in records { _ = @commit(record) }
+}
+
+// Returns the serials that a sweep would expire, and applies nothing.
+pub fn Host.named_for_expiry(self) -> List<Int> {
+  var serials = List<Int>()
+  for record in @server.expiry_records(Clock.monotonic()) {
+    :expired(span) = record else panic("the record isn't an expiry")
+    for serial in span.first..=span.last { serials.push(serial) }
+  }
+
+  serials
 }
 
 pub fn Host.compact(edit self) {
