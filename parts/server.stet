@@ -290,6 +290,13 @@ pub fn Server.expiry_records(self, now: MonotonicTime) -> List<Record<Reply>> {
     }
   }
 
+  // Whatever the rules above say, a client never loses a result because the server was slow.
+  claim every record in result {
+    every id: RequestId {
+      if @running_digest(id) is not none { not record.closes(id) }
+    }
+  }
+
   var lapsed = SpanSet.new()
   for at, entry in @sessions.iter() {
     invariant every earlier in @sessions.entries()[..at] {

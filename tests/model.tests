@@ -1,6 +1,6 @@
 // Runs a server beside a model that's written from the spec, with plain lists and no records.
 import random
-import runonce { Acknowledgment, Attempt, RequestId, SessionId }
+import runonce { Acknowledgment, Attempt, Record, RequestId, SessionId }
 import ./helpers { Host, lease, pass, stamp }
 
 type State = running(List<Int>) | abandoned | saved(Text)
@@ -47,7 +47,16 @@ fn Model.ask(edit self, id: RequestId, contents: Str, waiter: Int) -> Text {
 fn Model.end(edit self, id: RequestId, take state: State) -> List<Int> {
   edit known = @requests.first_where(request => request.id == id) else panic("no such request")
   :running(waiters) = replace(edit known.state, state) else panic("it wasn't running")
+  @hear(id.session, 1)
   waiters
+}
+
+fn Model.has_lapsed(self, session: ModelSession) -> Bool {
+  not session.is_expired
+    and session.idle >= lease
+    and not @requests.any(
+      request => request.id.session == session.id and request.state is :running(_)
+    )
 }
 
 // A result counts whichever Server cleared it, and ends any attempt that's running for its request.
@@ -68,6 +77,7 @@ type World {
 
   // These still hold an attempt, though it has ended or its Server has been replaced.
   stale: List<Handler> = [],
+  expiries: List<Record<Text>> = [],  // These have been made, but not yet saved.
   step: Int = 0,
 }
 
@@ -149,10 +159,22 @@ fn World.keep_alive(edit self) {
 fn World.wait_and_sweep(edit self) {
   time = lease * 6 / 10
   pass(time)
-  @host.sweep()
-  for edit session in @model.sessions {
-    session.idle += time
-    if session.idle >= lease { session.is_expired = true }
+  for edit session in @model.sessions { session.idle += time }
+  lapsed = @model.sessions.filter(session => @model.has_lapsed(session))
+  expect @host.named_for_expiry() == lapsed.map(session => session.id.serial)
+
+  @expiries.append(@host.server.expiry_records(Clock.monotonic()))
+  if @rng.below(2) == 0 { @save_expiries() }
+}
+
+// A record expires its sessions, whatever they have done since it was made.
+fn World.save_expiries(edit self) {
+  while @expiries.pop() is some(record) {
+    expect @host.commit(record).is_empty()
+    :expired(span) = record else panic("the record isn't an expiry")
+    for edit session in @model.sessions {
+      if span.first <= session.id.serial <= span.last { session.is_expired = true }
+    }
   }
 }
 
@@ -181,7 +203,7 @@ test "a server agrees with the model, through crashes and snapshots" (seed: Int)
   world.open()
   for step in 0..300 {
     world.step = step
-    match world.rng.below(44) {
+    match world.rng.below(45) {
       0 => world.crash()
       1 => world.host.compact()
       2..=3 => world.open()
@@ -189,6 +211,7 @@ test "a server agrees with the model, through crashes and snapshots" (seed: Int)
       6..=7 => world.keep_alive()
       8..=15 => world.end_attempt()
       16..=19 => world.end_stale_attempt()
+      20 => world.save_expiries()
       else => world.send()
     }
 
