@@ -1,7 +1,7 @@
 # Notes
 
 ## Open questions about the spec
-- **Should a session expire while one of its requests runs?** Today it does, if its client is silent for a lease. The work takes effect, but a retry is told `:expired`. Sparing such sessions would let one stuck attempt keep a session for ever.
+None.
 
 ## Rules that must always hold
 1. Once my request's result has been saved, it's never cleared to run again, even after a crash. A retry gets that same result.
@@ -14,6 +14,7 @@
 8. A record that one release saved means the same to every later release.
 9. The list of running requests shows exactly those that are running.
 10. Abandoning an attempt never ends any attempt but that one.
+11. My session is never named for expiry while one of my requests is running, nor for a whole lease after it ends.
 
 ## Other rules
 - There's one write for each request, so contents that are lost in a crash aren't remembered, and that number may then run with other contents.
@@ -21,6 +22,7 @@
 - Any `begin`, `keep_alive` or applied record renews its session's lease, even if the request is refused. So a restart gives each session a whole lease: idle time doesn't count across restarts, and a server that always restarts within a lease never expires a session.
 - A session lapses when exactly one lease has passed. It can still be renewed until `expiry_records` names it, and after that the record expires it regardless.
 - The acknowledgment in a stamp is saved with that request's result. One in a duplicate, or in a refused or abandoned request, is ignored, since the next stamp repeats it.
+- Two sessions can share a serial, if a replaced Server's opening is saved late. They expire together, once both have lapsed.
 - A running request parks its duplicates even after it's acknowledged or its session expires. They're handed back when it ends, and its result isn't kept.
 - A client that gives up on a request acknowledges it. A copy that's still on its way may run, once, until that acknowledgment is applied.
 - An abandoned request's contents are remembered until it's acknowledged, its session expires or the server restarts, and no longer.

@@ -10,13 +10,13 @@ pub unique type Call =
   | begin(Stamp, List<u8>, Int, MonotonicTime)
   | keep_alive(Acknowledgment, MonotonicTime)
   | apply(Record<Text>, MonotonicTime)
-  | abandon(Attempt)
+  | abandon(Attempt, MonotonicTime)
 
 spec fn Call.closes(self, id: RequestId) -> Bool { self is :apply(record, _) and record.closes(id) }
 
 // Whether a call abandons the very attempt that a server is running for a request.
 spec fn Call.abandons(self, server: Server<Text, Int>, id: RequestId) -> Bool {
-  self is :abandon(attempt) and attempt.stamp.id == id and server.is_running(attempt)
+  self is :abandon(attempt, _) and attempt.stamp.id == id and server.is_running(attempt)
 }
 
 // A restarted server knows just what its records say, whatever their order, and however often each
@@ -172,8 +172,11 @@ pub fn is_cleared(edit server: Server<Text, Int>, take calls: List<Call>, id: Re
     server.running_digest(id) is none
   }
 
+  claim keeps_lease(old server, server, id.session)
+
   var was_cleared = false
   for at, call in take calls {
+    invariant keeps_lease(old server, server, id.session)
     invariant if (old server).running_digest(id) is not none
         and every earlier in (old calls)[..at] { not earlier.abandons(old server, id) } {
       (server.attempt_number(id) == (old server).attempt_number(id) or server.is_settled(id))
@@ -194,11 +197,25 @@ pub fn is_cleared(edit server: Server<Text, Int>, take calls: List<Call>, id: Re
         continue
       }
       :apply(record, now) => _ = server.apply(record, now)
-      :abandon(attempt) => _ = server.abandon(attempt)
+      :abandon(attempt, now) => _ = server.abandon(attempt, now)
     }
   }
 
   was_cleared
+}
+
+// Whether an expired session is still expired, and an open one has expired or lost none of its
+// lease.
+pub spec fn keeps_lease(
+  before: Server<Text, Int>,
+  after: Server<Text, Int>,
+  id: SessionId,
+) -> Bool {
+  after.lease == before.lease
+    and (after.has_expired(id.serial) or not before.has_expired(id.serial))
+    and if before.renewed_at(id) is some(first) {
+      after.has_expired(id.serial) or (after.renewed_at(id) is some(last) and last >= first)
+    }
 }
 
 // Whatever two servers hold, an attempt that one cleared means nothing to the other, so long as
@@ -215,7 +232,32 @@ pub fn abandon_elsewhere(
   }
 
   :execute(attempt) = clearing.begin(stamp, contents, 0, now) else return []
-  other.abandon(attempt)
+  other.abandon(attempt, now)
+}
+
+// Once an attempt has ended, by its result or else by `abandon`, its session isn't named for expiry
+// for a whole lease, whatever calls follow.
+pub fn expiry_after_ending(
+  edit server: Server<Text, Int>,
+  take attempt: Attempt,
+  reply: Text?,
+  now: MonotonicTime,
+  take calls: List<Call>,
+  later: MonotonicTime,
+) -> List<Record<Text>> {
+  claim if (old server).is_running(old attempt) and later - now < old server.lease {
+    every record in result { not record.closes(old attempt.stamp.id) }
+  }
+
+  id = attempt.stamp.id
+  _ = if reply is some(text) {
+    server.apply(attempt.record(text), now)
+  } else {
+    server.abandon(attempt, now)
+  }
+
+  _ = is_cleared(edit server, calls, id)
+  server.expiry_records(later)
 }
 
 pub data Waiters { told_to_wait: List<Int> = [], handed_back: List<Int> = [] }
@@ -247,9 +289,9 @@ pub fn waiters_of(
         waiters = server.apply(record, now)
         if is_its_result { seen.handed_back.append(waiters) }
       }
-      :abandon(attempt) => {
+      :abandon(attempt, now) => {
         is_its_attempt = attempt.stamp.id == id
-        waiters = server.abandon(attempt)
+        waiters = server.abandon(attempt, now)
         if is_its_attempt { seen.handed_back.append(waiters) }
       }
     }

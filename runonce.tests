@@ -14,7 +14,7 @@ test "a long session forgets its abandoned attempts as they're acknowledged" {
     _ = client.finish(stamp.id)
     record = server.keep_alive(client.acknowledgment(), now) else panic("there was no record")
     if is_acknowledged_first { _ = server.apply(record, now) }
-    _ = server.abandon(attempt)
+    _ = server.abandon(attempt, now)
     if not is_acknowledged_first { _ = server.apply(record, now) }
   }
 

@@ -53,7 +53,7 @@ pub fn Bank.receive(
   }
 
   // Its entry is now gone for good. No request has begun meanwhile, so it has no waiters.
-  if @uncertain.take() is some(attempt) { _ = @server.abandon(attempt) }
+  if @uncertain.take() is some(attempt) { _ = @server.abandon(attempt, Clock.monotonic()) }
 
   match @server.begin(stamp, bytes.encode(deposit), from, Clock.monotonic()) {
     :execute(attempt) => {
@@ -86,7 +86,9 @@ fn Bank.renew(edit self, session: SessionId) {
 fn Bank.execute(edit self, take attempt: Attempt, deposit: Deposit) -> (Answer, List<Connection>) {
   balance = @balance + deposit.amount
   parked = @commit(Entry { balance, record: attempt.record(balance) }) catch problem {
-    if problem.had_no_effect() { return (:try_again, @server.abandon(attempt)) }
+    if problem.had_no_effect() {
+      return (:try_again, @server.abandon(attempt, Clock.monotonic()))
+    }
 
     // The deposit mustn't run again while its entry may be on disk.
     @uncertain = attempt

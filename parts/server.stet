@@ -23,6 +23,14 @@ pub unique type Server<Reply: Owned + Copy, Waiter: Owned> {
       session.results.value_of(id.sequence) is none
     }
   }
+  claim every id, _ in @running {
+    @sessions.value_of(id.session) is not none or @expired.covers(id.session.serial)
+  }
+  claim every id: SessionId {
+    if @sessions.value_of(id) is some(session) {
+      session.running_count == @running.count((request, _) => request.session == id)
+    }
+  }
   claim every id: SessionId {
     if @sessions.value_of(id) is not none { id.serial <= @last_serial }
   }
@@ -221,7 +229,7 @@ pub fn Server.begin(
     return :wait
   }
 
-  session = @sessions.get(id.session) else return :refuse(@why_missing(id.session))
+  edit session = @sessions.get(id.session) else return :refuse(@why_missing(id.session))
   if id.sequence < session.lowest_awaited { return :refuse(:acknowledged) }
   if session.results.get(id.sequence) is some(outcome) {
     if outcome.digest != digest { return :refuse(:different_contents) }
@@ -232,6 +240,7 @@ pub fn Server.begin(
     return :refuse(:different_contents)
   }
 
+  session.running_count += 1
   @last_attempt += 1
   @running[id] = Running { attempt_number: @last_attempt, digest, parked: [] }
   :execute(Attempt { stamp, digest, server: @token, number: @last_attempt })
@@ -276,8 +285,9 @@ pub fn Server.keep_alive(
   :acknowledged(acknowledgment)
 }
 
-// Returns records that expire the sessions whose leases have run out. Nothing changes until you
-// save and apply them. It looks at every session, so call it from a timer and not for each request.
+// Returns records that expire the sessions whose leases have run out, and that have no request
+// running. Nothing changes until you save and apply them. It looks at every session, so call it
+// from a timer and not for each request.
 pub fn Server.expiry_records(self, now: MonotonicTime) -> List<Record<Reply>> {
   claim every record in result { record is :expired(_) }
   claim every id: RequestId {
@@ -297,21 +307,14 @@ pub fn Server.expiry_records(self, now: MonotonicTime) -> List<Record<Reply>> {
     }
   }
 
-  var lapsed = SpanSet.new()
-  for at, entry in @sessions.iter() {
-    invariant every earlier in @sessions.entries()[..at] {
-      if now - earlier.value.renewed_at >= @lease { lapsed.covers(earlier.key.serial) }
-    }
-
-    invariant every serial: Int {
-      if lapsed.covers(serial) { @has_lapsed(serial, now) }
-    }
-
-    if now - entry.value.renewed_at >= @lease {
-      lapsed.add(Span { first: entry.key.serial, last: entry.key.serial })
+  lapsed = lapsed_serials(@sessions, @lease, now)
+  prove every id: SessionId {
+    if @sessions.value_of(id) is some(session) {
+      session.has_lapsed(@lease, now) == @is_idle(id, now)
     }
   }
 
+  prove every serial: Int { lapsed.covers(serial) == @has_lapsed(serial, now) }
   expiry_of<Reply>(lapsed)
 }
 
@@ -374,16 +377,18 @@ pub fn Server.apply(edit self, take record: Record<Reply>, now: MonotonicTime) -
 }
 
 // Ends an attempt that certainly saved nothing, so that a retry may run. Returns the waiters that
-// were parked on it, oldest first, for you to tell them to try again. Nothing changes if the
-// attempt has already ended, or another Server cleared it.
+// were parked on it, oldest first, for you to tell them to try again, and renews its session's
+// lease. Nothing changes if the attempt has already ended, or another Server cleared it.
 //
 // Careful: a save that timed out may still have worked. Don't abandon it until you know.
-pub fn Server.abandon(edit self, take attempt: Attempt) -> List<Waiter> {
+pub fn Server.abandon(edit self, take attempt: Attempt, now: MonotonicTime) -> List<Waiter> {
   spec ended = old attempt.stamp.id
   spec was_running = (old self).is_running(old attempt)
 
   claim if was_running {
-    @running_digest(ended) is none and identical(result, (old self).parked(ended))
+    @running_digest(ended) is none
+      and identical(result, (old self).parked(ended))
+      and @has_renewed_only(old self, ended.session, now)
   } else {
     identical(self, old self) and result.is_empty()
   }
@@ -402,8 +407,20 @@ pub fn Server.abandon(edit self, take attempt: Attempt) -> List<Waiter> {
 
   id = attempt.stamp.id
   if attempt.server != @token or @running.get(id)?.attempt_number != attempt.number { return [] }
+  @renew(id.session, now)
+  spec renewed = self
   if edit @sessions.get(id.session) is some(session) {
     session.abandon(id.sequence, attempt.digest)
+  }
+
+  prove @has_same_results(renewed) and @has_same_sessions(renewed) and @has_same_leases(renewed)
+  prove every other: RequestId {
+    @abandoned_digest(other)
+      == if other == id and @is_open(id.session) and not @is_closed(id) {
+        some(attempt.digest)
+      } else {
+        renewed.abandoned_digest(other)
+      }
   }
 
   @release(id)
@@ -493,6 +510,9 @@ fn Server.admit(edit self, id: SessionId, now: MonotonicTime) {
 }
 
 fn Server.renew(edit self, id: SessionId, now: MonotonicTime) {
+  claim @has_same_results(old self) and @has_same_sessions(old self)
+  claim @has_renewed_only(old self, id, now)
+
   if edit @sessions.get(id) is some(session) { session.renew(now) }
 }
 
@@ -553,7 +573,10 @@ fn Server.why_missing(self, id: SessionId) -> Refusal {
 }
 
 fn Server.release(edit self, id: RequestId) -> List<Waiter> {
+  claim @has_same_results(old self) and @has_same_sessions(old self) and @has_same_leases(old self)
+
   running = @running.swap_remove(id) else return []
+  if edit @sessions.get(id.session) is some(session) { session.running_count -= 1 }
   running.parked
 }
 

@@ -3,6 +3,7 @@ part of runonce
 
 type Session<Reply: Owned> {
   renewed_at: MonotonicTime,
+  running_count: Int,  // Lets a sweep spare this session without looking at any request.
   lowest_awaited: Sequence,
   results: SortedMap<Sequence, Outcome<Reply>>,
 
@@ -16,6 +17,7 @@ type Session<Reply: Owned> {
 fn Session.new(now: MonotonicTime) -> Session<Reply> {
   Session {
     renewed_at: now,
+    running_count: 0,
     lowest_awaited: 1,
     results: SortedMap.new(),
     abandoned: SortedMap.new(),
@@ -24,6 +26,11 @@ fn Session.new(now: MonotonicTime) -> Session<Reply> {
 
 // Tasks may pass their times out of order, and an earlier one mustn't shorten the lease.
 fn Session.renew(edit self, now: MonotonicTime) { @renewed_at = max(@renewed_at, now) }
+
+// A client that's waiting for an answer has no reason to call, so its silence doesn't count.
+fn Session.has_lapsed(self, lease: Duration, now: MonotonicTime) -> Bool {
+  @running_count == 0 and now - @renewed_at >= lease
+}
 
 // A client may give up on a request while it runs, and then its result isn't kept.
 fn Session.complete(edit self, sequence: Sequence, take outcome: Outcome<Reply>) {
@@ -80,4 +87,57 @@ fn Session.records<Reply: Owned + Copy>(self, session: SessionId) -> List<Record
 
 spec fn Session.is_settled(self, sequence: Sequence) -> Bool {
   sequence < @lowest_awaited or @results.value_of(sequence) is not none
+}
+
+// A record expires a whole serial, which two sessions share if a replaced Server's opening was
+// saved late. So a serial only counts once all its sessions, which lie side by side, have lapsed.
+fn lapsed_serials<Reply: Owned>(
+  sessions: SortedMap<SessionId, Session<Reply>>,
+  lease: Duration,
+  now: MonotonicTime,
+) -> SpanSet {
+  proved require sessions.is_valid()
+  claim every serial: Int {
+    result.covers(serial) == have_all_lapsed(sessions.entries(), serial, lease, now)
+  }
+
+  spec all = sessions.entries()
+  proof sessions.is_ascending_when_valid()
+  prove every at in 1..all.size { all[at - 1].key.serial <= all[at].key.serial }
+
+  var lapsed = SpanSet.new(), serial = 0, is_lapsed = false
+  for at, entry in sessions.iter() {
+    invariant at <= all.size and identical(_rest.entries(), all[at..])
+    invariant serial == if at == 0 { 0 } else { all[at - 1].key.serial }
+    invariant every earlier in all[..at] { earlier.key.serial <= serial }
+    invariant is_lapsed == have_all_lapsed(all[..at], serial, lease, now)
+    invariant every other: Int {
+      lapsed.covers(other) == (other != serial and have_all_lapsed(all[..at], other, lease, now))
+    }
+
+    prove at < all.size and identical(entry, all[at])
+    prove serial <= entry.key.serial
+    if entry.key.serial != serial {
+      if is_lapsed { lapsed.add(Span { first: serial, last: serial }) }
+      serial = entry.key.serial
+      is_lapsed = true
+    }
+
+    is_lapsed = is_lapsed and entry.value.has_lapsed(lease, now)
+  }
+
+  if is_lapsed { lapsed.add(Span { first: serial, last: serial }) }
+  lapsed
+}
+
+// Whether a serial has a session among these, and only lapsed ones.
+spec fn have_all_lapsed<Reply: Owned>(
+  sessions: [sorted.Entry<SessionId, Session<Reply>>],
+  serial: Int,
+  lease: Duration,
+  now: MonotonicTime,
+) -> Bool {
+  (any entry in sessions { entry.key.serial == serial }) and every entry in sessions {
+    entry.key.serial != serial or entry.value.has_lapsed(lease, now)
+  }
 }

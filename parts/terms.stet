@@ -52,10 +52,17 @@ pub spec fn Server.has_renewed_only(
   }
 }
 
-// Whether a session has gone a whole lease without being renewed.
+// Whether a session has gone a whole lease without being renewed, and has no request running.
+pub spec fn Server.is_idle(self, id: SessionId, now: MonotonicTime) -> Bool {
+  @renewed_at(id) is some(heard)
+    and now - heard >= @lease
+    and every request: RequestId { request.session != id or @running_digest(request) is none }
+}
+
+// Whether a serial belongs to an open session, and only to idle ones.
 pub spec fn Server.has_lapsed(self, serial: Int, now: MonotonicTime) -> Bool {
-  any id: SessionId {
-    id.serial == serial and @renewed_at(id) is some(heard) and now - heard >= @lease
+  (any id: SessionId { id.serial == serial and @is_open(id) }) and every id: SessionId {
+    if id.serial == serial and @is_open(id) { @is_idle(id, now) }
   }
 }
 

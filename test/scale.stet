@@ -87,7 +87,7 @@ fn all_running_at_once(now: MonotonicTime, session_count: Size) {
       _ = if attempts.size % 2 == 0 {
         server.apply(attempt.record(0), now)
       } else {
-        server.abandon(attempt)
+        server.abandon(attempt, now)
       }
     }
   })

@@ -35,11 +35,7 @@ test "a request that's acknowledged while it runs hands back its waiters, and st
   host.run(stamp(ann, 2, lowest_awaited: 2), "b", "two")
   expect host.ask(stamp(ann, 1), "a", waiter: 7) == "wait"
 
-  waiters = if each(false, true) {
-    host.commit(slow.record("one"))
-  } else {
-    host.server.abandon(slow)
-  }
+  waiters = if each(false, true) { host.commit(slow.record("one")) } else { host.abandon(slow) }
 
   expect waiters == [7]
   expect host.ask(stamp(ann, 1), "a") == "refuse acknowledged"

@@ -31,7 +31,7 @@ fn TicketOffice.end(edit self, take call: Call, ending: Ending) {
   Call { number, crashes_before, decision } = take call
   if crashes_before != @crashes {
     // The Server was replaced, so the handler saves nothing, and only cleans up.
-    if take decision is :execute(attempt) { expect @host.server.abandon(attempt).is_empty() }
+    if take decision is :execute(attempt) { expect @host.abandon(attempt).is_empty() }
     return
   }
 
@@ -51,7 +51,7 @@ fn TicketOffice.sell(edit self, take attempt: Attempt, caller: Int, ending: Endi
       waiters = @host.commit(attempt.record(reply))
       for waiter in waiters + [caller] { @answers[waiter] = reply }
     }
-    :not_saved => _ = @host.server.abandon(attempt)
+    :not_saved => _ = @host.abandon(attempt)
     :crash_before_save => @crash()
     :crash_after_save => {
       @sold.push(attempt.stamp.id)

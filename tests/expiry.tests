@@ -1,4 +1,4 @@
-import runonce { Acknowledgment, Server, Span }
+import runonce { Acknowledgment, Attempt, Server, Span }
 import ./helpers { Host, lease, pass, stamp }
 
 test "a lease runs out exactly on time, and an earlier time doesn't shorten it" {
@@ -36,7 +36,8 @@ test "any word from a client keeps its session, and not its neighbors'" {
   ann = host.open()
   _ = host.open()
   host.run(stamp(ann, 1), "a", "one")
-  _ = host.start(stamp(ann, 2), "b")
+  var attempts: List<Attempt> = [host.start(stamp(ann, 2), "b")]
+  start = Clock.monotonic()
 
   pass(lease / 2)
   if each(false, true) {
@@ -45,8 +46,12 @@ test "any word from a client keeps its session, and not its neighbors'" {
       Clock.monotonic(),
     )
   } else {
-    _ = host.ask(stamp(ann, each(1, 2, 3)), each("a", "b"))
+    decision = host.server.begin(stamp(ann, each(1, 2, 3)), each("a", "b"), 0, Clock.monotonic())
+    if take decision is :execute(attempt) { attempts.push(attempt) }
   }
+
+  // These end at the earlier time, so that only the client's word can keep the session.
+  for attempt in take attempts { _ = host.server.abandon(attempt, start) }
 
   pass(lease / 2)
   host.sweep()
@@ -68,9 +73,10 @@ test "a restart gives each session a whole lease" {
 test "an attempt that outlasts its session hands back its waiters, and doesn't revive it" {
   var host = Host.new()
   request = stamp(host.open(), 1)
-  attempt = host.start(request, "a")
   pass(lease)
-  host.sweep()
+  expiries = host.server.expiry_records(Clock.monotonic())
+  attempt = host.start(request, "a")
+  for record in expiries { _ = host.commit(record) }
   expect host.ask(request, "a", waiter: 7) == "wait"
   expect host.commit(attempt.record("one")) == [7]
   if each(false, true) { host.crash() }

@@ -67,6 +67,10 @@ pub fn Host.start(edit self, stamp: Stamp, contents: Str) -> Attempt {
   attempt
 }
 
+pub fn Host.abandon(edit self, take attempt: Attempt) -> List<Int> {
+  @server.abandon(attempt, Clock.monotonic())
+}
+
 pub fn Host.run(edit self, stamp: Stamp, contents: Str, take reply: Text) {
   attempt = @start(stamp, contents)
   _ = @commit(attempt.record(reply))

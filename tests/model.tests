@@ -107,7 +107,7 @@ fn World.end_attempt(edit self) {
   Handler { attempt, contents } = @running.swap_remove(@rng.below(@running.size))
   id = attempt.stamp.id
   if @rng.below(4) == 0 {
-    expect @host.server.abandon(attempt) == @model.end(id, :abandoned)
+    expect @host.abandon(attempt) == @model.end(id, :abandoned)
     return
   }
 
@@ -131,7 +131,7 @@ fn World.end_stale_attempt(edit self) {
   id = attempt.stamp.id
   is_saved = @model.requests.any(request => request.id == id and request.state is :saved(_))
   if is_saved or @rng.below(4) > 0 {
-    expect @host.server.abandon(attempt).is_empty()
+    expect @host.abandon(attempt).is_empty()
     return
   }
 

@@ -40,7 +40,7 @@ test "an abandoned request may run again, with the same contents" {
   request = stamp(host.open(), 1)
   attempt = host.start(request, "pay 5")
   expect host.ask(request, "pay 5", waiter: 1) == "wait"
-  expect host.server.abandon(attempt) == [1]
+  expect host.abandon(attempt) == [1]
   expect host.ask(request, "pay 6") == "refuse different_contents"
   expect host.ask(request, "pay 5") == "execute"
 }

@@ -27,9 +27,43 @@ test "a session lapses a whole lease after its last attempt is abandoned" {
   pass(490s)
   expect host.named_for_expiry().is_empty()
 
-  _ = host.server.abandon(slow)
+  _ = host.abandon(slow)
   pass(99s)
   expect host.named_for_expiry().is_empty()
   pass(1s)
   expect host.named_for_expiry() == [1]
+}
+
+test "a request that's been acknowledged keeps its session while it runs" {
+  var host = Host.new()
+  ann = host.open()
+  slow = host.start(stamp(ann, 1), "a")
+  host.run(stamp(ann, 2, lowest_awaited: 2), "b", "two")
+  pass(500s)
+  expect host.named_for_expiry().is_empty()
+
+  _ = if each(false, true) { host.commit(slow.record("one")) } else { host.abandon(slow) }
+  pass(99s)
+  expect host.named_for_expiry().is_empty()
+  pass(1s)
+  expect host.named_for_expiry() == [1]
+}
+
+test "a slow request keeps its session, though an idle one shares its serial" {
+  var host = Host.new()
+  (first, saved_late) = host.server.open_session(List.filled(16, u8(1)))
+  host.crash()
+  (second, opened) = host.server.open_session(List.filled(16, u8(2)))
+  _ = host.commit(opened)
+  _ = host.commit(saved_late)
+  expect first.serial == 1 and second.serial == 1 and host.open().serial == 2
+
+  attempt = host.start(stamp(each(first, second), 1), "pay 5")
+  pass(500s)
+  expect host.named_for_expiry() == [2]
+  _ = host.commit(attempt.record("paid"))
+  pass(99s)
+  expect host.named_for_expiry() == [2]
+  pass(1s)
+  expect host.named_for_expiry() == [1, 2]
 }

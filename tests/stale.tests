@@ -9,7 +9,7 @@ test "abandoning a replaced Server's attempt leaves its retry running" {
   retry = host.start(request, "pay 5")
   expect host.ask(request, "pay 5", waiter: 3) == "wait"
 
-  expect host.server.abandon(stale).is_empty()
+  expect host.abandon(stale).is_empty()
   expect host.ask(request, "pay 5", waiter: 4) == "wait"
   expect host.commit(retry.record("paid")) == [3, 4]
 }
@@ -20,7 +20,7 @@ test "abandoning a replaced Server's attempt renews no lease, and remembers no c
   stale = host.start(request, "pay 5")
   host.crash()
   pass(60s)
-  expect host.server.abandon(stale).is_empty()
+  expect host.abandon(stale).is_empty()
 
   pass(40s)
   expect host.named_for_expiry() == [1]
@@ -34,7 +34,7 @@ test "abandoning an attempt whose result was applied changes nothing" {
   pass(10s)
   _ = host.commit(attempt.record("paid"))
   pass(50s)
-  expect host.server.abandon(attempt).is_empty()
+  expect host.abandon(attempt).is_empty()
 
   pass(50s)
   expect host.named_for_expiry() == [1]
@@ -50,6 +50,6 @@ test "a replaced Server's saved result still counts" {
   expect host.ask(request, "pay 5", waiter: 3) == "wait"
 
   expect host.commit(stale.record("paid")) == [3]
-  expect host.server.abandon(retry).is_empty()
+  expect host.abandon(retry).is_empty()
   expect host.ask(request, "pay 5") == "replay paid"
 }
