@@ -74,12 +74,13 @@ It prints `to 1: paid`, and then `to 1, replayed: paid`.
 | `keep_alive(acknowledgment, now)` | Renews a session, and may return a record. |
 | `expiry_records(now)` | Returns records that expire the sessions that have been idle for a lease, and have no request running. Call it from a timer. |
 | `snapshot()` | Returns records that can replace all those applied so far. |
-| `session_count()`, `result_count(session)` | Count open sessions and kept results, but not attempts or waiters. The package sets no limits, so set your own if you don't trust your clients. |
+| `running_requests()` | Lists the running requests in the order that they were cleared, each with its `id`, `cleared_at` and `waiter_count`. Use it to see a stuck attempt. |
+| `session_count()`, `result_count(session)` | Count open sessions and kept results. Nothing counts abandoned attempts. The package sets no limits, so set your own if you don't trust your clients. |
 
 ## Your part
 - **Save a request's record and its changes in one transaction.** An effect outside it, such as an email, can happen again after a crash.
 - **Save, then apply, then answer.** That goes for every record. After a crash, one that you can read back may still not be on disk, so make sure that it is before you answer from it.
-- **End every attempt,** by applying its record or by `abandon`, even if your handler fails or panics. Otherwise its duplicates are parked, and its session is kept, until a restart.
+- **End every attempt,** by applying its record or by `abandon`, even if your handler fails or panics. Otherwise its duplicates are parked, and its session is kept, until a restart. `running_requests` shows such an attempt.
 - **Abandon only if nothing was saved.** If a save timed out, find out how it ended, or restart once it can no longer land.
 - **After a restart, apply every saved record before you serve.** Their order doesn't matter, and nor do repeats.
 - **Run one Server for each set of records, and one Client for each session.** Tasks can share either through a `shared port`. A client that restarts opens a new session.
@@ -97,6 +98,7 @@ It prints `to 1: paid`, and then `to 1, replayed: paid`.
 - **Discarding.** A result is discarded only by a record that acknowledges it or expires its session. The server makes such records only from what a client acknowledged, for sessions whose leases have run out, or to repeat them in a snapshot. `keep_alive` returns a record whenever something new is acknowledged.
 - **Leases.** `begin`, `keep_alive`, `apply` and abandoning a running attempt renew their own session's lease and no other, and nothing shortens one. A restart gives each session a whole lease. `expiry_records` names every session whose lease has run out and that has no request running, unless it shares its serial with one that has to be kept.
 - **Slow requests.** A session isn't named for expiry while one of its requests is running, even an acknowledged one, nor for a whole lease after that attempt ends. A record that was made earlier still expires it.
+- **Running requests.** The list has each running request once, and no other, in the order that they were cleared. Each entry has the time that `begin` was given then, and the number of waiters now parked.
 - **Sessions.** A new session's token is the 16 bytes that you gave. Its serial hasn't been handed out since the restart, and belongs to no open or expired session.
 - **Refusals.** The reason that a refusal gives is true. `:expired` goes by the session's serial alone, since an expired session's token is forgotten.
 - **Snapshots.** A snapshot rebuilds a server with the same results, the same acknowledged requests, and the same open and expired sessions.

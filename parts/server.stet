@@ -23,6 +23,12 @@ pub unique type Server<Reply: Owned + Copy, Waiter: Owned> {
       session.results.value_of(id.sequence) is none
     }
   }
+  claim every _, running in @running { running.attempt_number <= @last_attempt }
+  claim every id, running in @running {
+    every other_id, other in @running {
+      id == other_id or running.attempt_number != other.attempt_number
+    }
+  }
   claim every id, _ in @running {
     @sessions.value_of(id.session) is not none or @expired.covers(id.session.serial)
   }
@@ -68,7 +74,16 @@ pub unique type Server<Reply: Owned + Copy, Waiter: Owned> {
   }
 
 type Token = [u8; 16]
-type Running<Waiter: Owned> { attempt_number: Int, digest: Digest, parked: List<Waiter> }
+
+type Running<Waiter: Owned> {
+  attempt_number: Int,
+  cleared_at: MonotonicTime,
+  digest: Digest,
+  parked: List<Waiter>,
+}
+
+// `cleared_at` is the time that was given to the `begin` that cleared the request's attempt.
+pub data RunningRequest { id: RequestId, cleared_at: MonotonicTime, waiter_count: Size }
 
 pub unique type Decision<Reply: Owned> =
   | execute(Attempt)  // Do the work, and end the attempt as `Attempt` describes.
@@ -185,6 +200,14 @@ pub fn Server.begin(
   }
 
   claim result is :execute(_) or @attempt_number(stamp.id) == (old self).attempt_number(stamp.id)
+  claim @cleared_at(stamp.id)
+    == if result is :execute(_) { some(now) } else { (old self).cleared_at(stamp.id) }
+  claim if result is :execute(_) {
+    every other: RequestId {
+      if (old self).running_digest(other) is not none { @was_cleared_before(other, stamp.id) }
+    }
+  }
+
   claim @running_digest(stamp.id) == if result is :execute(_) { some(given) } else { running_with }
   claim identical(
     @parked(stamp.id),
@@ -242,7 +265,7 @@ pub fn Server.begin(
 
   session.running_count += 1
   @last_attempt += 1
-  @running[id] = Running { attempt_number: @last_attempt, digest, parked: [] }
+  @running[id] = Running { attempt_number: @last_attempt, cleared_at: now, digest, parked: [] }
   :execute(Attempt { stamp, digest, server: @token, number: @last_attempt })
 }
 
@@ -413,6 +436,10 @@ pub fn Server.abandon(edit self, take attempt: Attempt, now: MonotonicTime) -> L
     session.abandon(id.sequence, attempt.digest)
   }
 
+  prove every other: SessionId {
+    other == id.session or identical(@sessions.value_of(other), renewed.sessions.value_of(other))
+  }
+
   prove @has_same_results(renewed) and @has_same_sessions(renewed) and @has_same_leases(renewed)
   prove every other: RequestId {
     @abandoned_digest(other)
@@ -483,6 +510,33 @@ pub fn Server.snapshot(self) -> List<Record<Reply>> {
   }
 
   records
+}
+
+// Lists the requests that are running, in the order that they were cleared, so that you can see one
+// that's stuck. It includes those that have been acknowledged, or whose session has expired. It
+// sorts them all, so call it from a timer and not for each request.
+pub fn Server.running_requests(self) -> List<RunningRequest> {
+  claim every id: RequestId {
+    (@running_digest(id) is not none) == any request in result { request.id == id }
+  }
+
+  claim every request in result {
+    @cleared_at(request.id) == request.cleared_at
+      and @parked(request.id).size == request.waiter_count
+  }
+
+  claim every later in 0..result.size {
+    every earlier in 0..later { @was_cleared_before(result[earlier].id, result[later].id) }
+  }
+
+  var numbered = @running.map(
+    (id, running) => (
+      running.attempt_number,
+      RunningRequest { id, cleared_at: running.cleared_at, waiter_count: running.parked.size },
+    )
+  )
+  numbered.sort_by_int(((number, _)) => number)
+  numbered.map(((_, request)) => request)
 }
 
 pub fn Server.session_count(self) -> Size { @sessions.size }

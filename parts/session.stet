@@ -40,6 +40,15 @@ fn Session.complete(edit self, sequence: Sequence, take outcome: Outcome<Reply>)
 }
 
 fn Session.abandon(edit self, sequence: Sequence, digest: Digest) {
+  claim every other: Sequence {
+    @abandoned.value_of(other)
+      == if other == sequence and sequence >= @lowest_awaited {
+        some(digest)
+      } else {
+        (old @abandoned).value_of(other)
+      }
+  }
+
   if sequence >= @lowest_awaited { _ = @abandoned.put(sequence, digest) }
 }
 

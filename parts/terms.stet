@@ -82,6 +82,18 @@ pub spec fn Server.is_running(self, attempt: Attempt) -> Bool {
 // Where a request's attempt came among those that this server cleared, if it's running.
 pub spec fn Server.attempt_number(self, id: RequestId) -> Int? { @running.get(id)?.attempt_number }
 
+// Whether two requests are both running, and the first one's attempt is the older.
+pub spec fn Server.was_cleared_before(self, first: RequestId, second: RequestId) -> Bool {
+  @attempt_number(first) is some(earlier)
+    and @attempt_number(second) is some(later)
+    and earlier < later
+}
+
+// The time that was given when a request's attempt was cleared, if it's running.
+pub spec fn Server.cleared_at(self, id: RequestId) -> MonotonicTime? {
+  @running.get(id)?.cleared_at
+}
+
 // The digest of a request's contents, if it's running.
 pub spec fn Server.running_digest(self, id: RequestId) -> Digest? { @running.get(id)?.digest }
 
@@ -122,6 +134,7 @@ spec fn Server.lost_only_closed_results(self, before: Server<Reply, Waiter>) -> 
 
 pub spec fn Server.has_same_attempt(self, before: Server<Reply, Waiter>, id: RequestId) -> Bool {
   @attempt_number(id) == before.attempt_number(id)
+    and @cleared_at(id) == before.cleared_at(id)
     and @running_digest(id) == before.running_digest(id)
     and identical(@parked(id), before.parked(id))
 }

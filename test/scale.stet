@@ -81,6 +81,10 @@ fn all_running_at_once(now: MonotonicTime, session_count: Size) {
     for _ in 0..20 { sweep(edit server, now) }
   })
 
+  timed("listing them", () => {
+    if server.running_requests().size != count { panic("requests were left out") }
+  })
+
   rng.shuffle(edit attempts)
   timed("saving or abandoning them, shuffled", () => {
     while attempts.pop() is some(attempt) {

@@ -1,12 +1,17 @@
 // Runs a server beside a model that's written from the spec, with plain lists and no records.
 import random
-import runonce { Acknowledgment, Attempt, Record, RequestId, SessionId }
+import runonce { Acknowledgment, Attempt, Record, RequestId, RunningRequest, SessionId }
 import ./helpers { Host, lease, pass, stamp }
 
 type State = running(List<Int>) | abandoned | saved(Text)
 data ModelRequest { id: RequestId, contents: Text, state: State }
 data ModelSession { id: SessionId, idle: Duration = 0s, lowest: Int = 1, is_expired: Bool = false }
-data Model { sessions: List<ModelSession> = [], requests: List<ModelRequest> = [] }
+
+data Model {
+  sessions: List<ModelSession> = [],
+  requests: List<ModelRequest> = [],
+  cleared: List<(RequestId, MonotonicTime)> = [],  // Each request's latest attempt, oldest first.
+}
 
 fn Model.session(self, id: SessionId) -> edit ModelSession {
   @sessions.first_where(session => session.id == id) else panic("no such session")
@@ -42,6 +47,19 @@ fn Model.ask(edit self, id: RequestId, contents: Str, waiter: Int) -> Text {
       "execute"
     }
   }
+}
+
+fn Model.note_cleared(edit self, id: RequestId) {
+  @cleared.retain(((other, _)) => other != id)
+  @cleared.push((id, Clock.monotonic()))
+}
+
+fn Model.running_requests(self) -> List<RunningRequest> {
+  @cleared.filter_map(((id, cleared_at)) => {
+    request = try @requests.first_where(known => known.id == id)
+    :running(waiters) = request.state else return none
+    some(RunningRequest { id, cleared_at, waiter_count: waiters.size })
+  })
 }
 
 fn Model.end(edit self, id: RequestId, take state: State) -> List<Int> {
@@ -96,6 +114,7 @@ fn World.send(edit self) {
   contents = if @rng.below(5) == 0 { "odd" } else { "usual" }
   expected = @model.ask(request.id, contents, @step)
   if expected == "execute" {
+    @model.note_cleared(request.id)
     @running.push(Handler { attempt: @host.start(request, contents), contents })
   } else {
     expect @host.ask(request, contents, @step) == expected
@@ -216,5 +235,6 @@ test "a server agrees with the model, through crashes and snapshots" (seed: Int)
     }
 
     world.expect_nothing_extra()
+    expect world.host.server.running_requests() == world.model.running_requests()
   }
 }

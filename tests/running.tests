@@ -1,0 +1,79 @@
+// The list of running requests.
+import runonce { RunningRequest, Stamp }
+import ./helpers { Host, pass, stamp }
+
+fn entry(request: Stamp, cleared_at: MonotonicTime, waiter_count: Size) -> RunningRequest {
+  RunningRequest { id: request.id, cleared_at, waiter_count }
+}
+
+test "running requests are listed as they were cleared, with their times and waiters" {
+  var host = Host.new()
+  start = Clock.monotonic()
+  ann = host.open()
+  (one, two, three) = (stamp(ann, 1), stamp(ann, 2), stamp(ann, 3))
+  pass(5s)
+  first = host.start(three, "c")
+  pass(1s)
+  _ = host.start(one, "a")
+  pass(1s)
+  _ = host.start(two, "b")
+  pass(1s)
+  expect host.ask(one, "a", waiter: 1) == "wait"
+  expect host.ask(one, "a", waiter: 2) == "wait"
+  expect host.ask(one, "z", waiter: 3) == "refuse different_contents"
+  expect host.server.running_requests()
+    == [entry(three, start + 5s, 0), entry(one, start + 6s, 2), entry(two, start + 7s, 0)]
+
+  pass(2s)
+  _ = host.abandon(first)
+  pass(1s)
+  _ = host.start(three, "c")
+  expect host.server.running_requests()
+    == [entry(one, start + 6s, 2), entry(two, start + 7s, 0), entry(three, start + 11s, 0)]
+
+  host.crash()
+  expect host.server.running_requests().is_empty()
+}
+
+test "the order doesn't go by the times that were given, which may tie or run backward" {
+  var host = Host.new()
+  start = Clock.monotonic()
+  ann = host.open()
+  first = host.start(stamp(ann, 9), "a")
+  expected = [
+    entry(stamp(ann, 3), start + 7s, 0),
+    entry(stamp(ann, 1), start - 2s, 0),
+    entry(stamp(ann, 2), start - 2s, 0),
+  ]
+  for request in expected {
+    _ = host.server.begin(stamp(ann, request.id.sequence), "a", 0, request.cleared_at)
+  }
+
+  _ = host.commit(first.record("one"))
+  expect host.server.running_requests() == expected
+}
+
+test "a request is listed though it's been acknowledged" {
+  var host = Host.new()
+  ann = host.open()
+  _ = host.start(stamp(ann, 1), "a")
+  host.run(stamp(ann, 2, lowest_awaited: 2), "b", "two")
+  expect host.server.running_requests() == [entry(stamp(ann, 1), Clock.monotonic(), 0)]
+}
+
+test "a request is listed until it ends, though an earlier record expires its session" {
+  var host = Host.new()
+  start = Clock.monotonic()
+  request = stamp(host.open(), 1)
+  pass(100s)
+  [expiry] = host.server.expiry_records(Clock.monotonic()) else panic("the session wasn't named")
+  pass(1s)
+  attempt = host.start(request, "pay 5")
+  expect host.ask(request, "pay 5", waiter: 7) == "wait"
+  _ = host.commit(expiry)
+  expect host.server.running_requests() == [entry(request, start + 101s, 1)]
+
+  expect host.commit(attempt.record("paid")) == [7]
+  expect host.server.running_requests().is_empty()
+  expect host.ask(request, "pay 5") == "refuse expired"
+}
