@@ -245,3 +245,19 @@ test "once the disk works again, each deposit is answered and counts once, with 
   for at, stamp in stamps { expect last.final_answer(stamp, deposits[at]) == answers[at] }
   expect last.balance == 11
 }
+
+test "a session whose last save was uncertain expires, though no request follows" {
+  var branch = Bank.open("data")
+  var client = Client<Deposit>.new(branch.open_session())
+  deposit = Deposit { amount: 70 }
+  Disk.syncs_before_failure = 0
+  expect branch.receive(1, client.start(deposit), deposit) fails _
+  Disk.syncs_before_failure = none
+
+  for _ in 0..20 {
+    _ = tasks.sleep(1m)
+    branch.tidy()
+  }
+
+  expect branch.server.session_count() == 0
+}
