@@ -236,6 +236,7 @@ test "once the disk works again, each deposit is answered and counts once, with 
     branch.tidy()
   }
 
+  expect branch.server.running_requests().is_empty()
   answers = List.filled_by(2, at => branch.final_answer(stamps[at], deposits[at]))
   expect answers.all(answer => answer is some(:balance(_))) and branch.balance == 11
 
