@@ -47,13 +47,10 @@ pub fn Bank.receive(
   deposit: Deposit,
 ) -> List<(Connection, Answer)> {
   // A restart can read entries that a power cut would still undo, so their results have to wait.
-  if not @log.repair() {
+  if not @repair() {
     @renew(stamp.id.session)
     fail error.unavailable("the log is waiting for a repair")
   }
-
-  // Its entry is now gone for good. No request has begun meanwhile, so it has no waiters.
-  if @uncertain.take() is some(attempt) { _ = @server.abandon(attempt, Clock.monotonic()) }
 
   match @server.begin(stamp, bytes.encode(deposit), from, Clock.monotonic()) {
     :execute(attempt) => {
@@ -69,12 +66,22 @@ pub fn Bank.receive(
 // Repairs the log, expires idle sessions, and keeps the log short. A real server would call this
 // about once a second.
 pub fn Bank.tidy(edit self) {
-  _ = @log.repair()
+  _ = @repair()
   records = @server.expiry_records(Clock.monotonic())
   for record in records { _ = @commit(Entry { balance: @balance, record }) }
   @log.checkpoint_if_due(put => {
     for record in @server.snapshot() { put(bytes.encode(Entry { balance: @balance, record })) }
   })
+}
+
+// Returns whether it's known what's on disk. If so, it ends any uncertain attempt, which would
+// otherwise park its retries and keep its session.
+fn Bank.repair(edit self) -> Bool {
+  if not @log.repair() { return false }
+
+  // Its entry is now gone for good. No request has begun meanwhile, so it has no waiters.
+  if @uncertain.take() is some(attempt) { _ = @server.abandon(attempt, Clock.monotonic()) }
+  true
 }
 
 // Keeps the session of a client that's turned away. One that's unknown or expired is refused later.
