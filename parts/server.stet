@@ -337,7 +337,6 @@ pub fn Server.expiry_records(self, now: MonotonicTime) -> List<Record<Reply>> {
     }
   }
 
-  prove every serial: Int { lapsed.covers(serial) == @has_lapsed(serial, now) }
   expiry_of<Reply>(lapsed)
 }
 

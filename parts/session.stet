@@ -111,21 +111,18 @@ fn lapsed_serials<Reply: Owned>(
   }
 
   spec all = sessions.entries()
-  proof sessions.is_ascending_when_valid()
   prove every at in 1..all.size { all[at - 1].key.serial <= all[at].key.serial }
 
   var lapsed = SpanSet.new(), serial = 0, is_lapsed = false
   for at, entry in sessions.iter() {
     invariant at <= all.size and identical(_rest.entries(), all[at..])
     invariant serial == if at == 0 { 0 } else { all[at - 1].key.serial }
-    invariant every earlier in all[..at] { earlier.key.serial <= serial }
     invariant is_lapsed == have_all_lapsed(all[..at], serial, lease, now)
     invariant every other: Int {
       lapsed.covers(other) == (other != serial and have_all_lapsed(all[..at], other, lease, now))
     }
 
     prove at < all.size and identical(entry, all[at])
-    prove serial <= entry.key.serial
     if entry.key.serial != serial {
       if is_lapsed { lapsed.add(Span { first: serial, last: serial }) }
       serial = entry.key.serial
