@@ -27,5 +27,5 @@ None.
 - A client that gives up on a request acknowledges it. A copy that's still on its way may run, once, until that acknowledgment is applied.
 - An abandoned request's contents are remembered until it's acknowledged, its session expires or the server restarts, and no longer.
 - An attempt has no time limit.
-- Running requests are listed in the order that they were cleared, whatever times were given. That includes those that are acknowledged or whose session has expired.
+- The list of running requests includes those that are acknowledged or whose session has expired. Its order doesn't go by the times that were given.
 - A session whose opening was never saved may cost a record in each later snapshot.

@@ -109,7 +109,7 @@ The laws about several calls are in proved.stet.
 ### Where the proofs stop
 - They cover calls that return, and are checked for the types used here, such as `Server<Text, Int>`.
 - They take "Your part" for granted, and neither the compiler nor the package checks it. A restart is proved for the records that it's given, and not that your storage gives them all back. If you save two results for one request, by abandoning an attempt that was saved, a retry may get either.
-- "Other contents" means contents with a different SHA-256, and a token is only as hard to guess as your random bytes.
+- "Other contents" means contents with a different SHA-256, and a token is only as hard to guess as your random bytes. Two Servers are only told apart by theirs.
 - A crash forgets running and abandoned attempts, and their waiters. NOTES.md says what follows from that.
 
 ## What's only tested
@@ -117,10 +117,10 @@ The laws about several calls are in proved.stet.
 - That old records left beside a snapshot change nothing, and that a run of expired sessions takes one record.
 - `session_count`, `result_count`, the order of `pending`, the words of a refusal, and that `keep_alive` returns no record when nothing is new.
 - That a `Client`, a `Server` or an `Attempt` can't be copied, nor an `Attempt` forged. test/misuse.sh checks that the compiler refuses those.
-- The demo, through failed writes, a full disk, crashes and power cuts: that a deposit counts once, stays once it's confirmed, and is answered when the disk works again.
+- The demo, through failed writes, a full disk, crashes and power cuts: that a deposit counts once, stays once it's confirmed, and is answered when the disk works again, and that no attempt is then left running.
 
-The tests also compare both sides with plain models, and simulate racing clients, lost messages, failed saves and crashes.
+The tests also compare both sides with plain models, and simulate racing clients, lost messages, failed saves, crashes and handlers that outlive their Server.
 
 It's checked at run time that a lease is positive, that a Server and a session each get 16 random bytes, that a stamp doesn't acknowledge its own request, and that counters don't overflow.
 
-test/scale.stet runs a million requests and a million sessions. When it was measured, a 100-byte request took about 0.2 µs for both sides together, and about 1 µs with a million results awaited.
+test/scale.stet runs a million requests and a million sessions, and a million requests that all run at once. When it was measured, a 100-byte request took about 0.2 µs for both sides together, and about 1 µs with a million results awaited. Listing a million running requests took about 0.1 s, and they add nothing to a search for lapsed sessions.
