@@ -15,6 +15,10 @@ None.
 9. The list of running requests shows exactly those that are running.
 10. Abandoning an attempt never ends any attempt but that one.
 11. My session is never named for expiry while one of my requests is running, nor for a whole lease after it ends.
+12. Through any crashes, my saving client never stamps two requests with one number, and never stamps a request that it has already acknowledged.
+13. Once a request's start is saved, it stays awaited and unacknowledged, with the same contents, until its finish is saved. It's never awaited again after that.
+14. Once I've finished a request, finishing it again returns nothing, unless I withdraw that very finish or restart without having saved it.
+15. Neither my saving client's memory nor its snapshot grows with the number of finished requests, even behind a stuck one.
 
 ## Other rules
 - There's one write for each request, so contents that are lost in a crash aren't remembered, and that number may then run with other contents.
@@ -29,3 +33,8 @@ None.
 - An attempt has no time limit.
 - The list of running requests includes those that are acknowledged or whose session has expired. Its order doesn't go by the times that were given.
 - A session whose opening was never saved may cost a record in each later snapshot.
+- A saving client's start or finish counts once its record is applied. Until then, a started request isn't pending and has no stamp, and a finished one is still awaited.
+- A saving client's lowest awaited number is the least of its awaited requests, its starts that are neither applied nor withdrawn, and one more than the highest number applied.
+- A withdrawn start is never sent, even if its record is then applied, and that client doesn't give out its number again. A rebuilt client goes on from the highest number saved, so it may.
+- Withdrawing changes nothing if the record has been applied or withdrawn, or came from another client or a snapshot.
+- A rebuild ends at `end_rebuild`, or else at the first `start`. Until then, a gap in the numbers may be a record that's yet to be applied, so each gap costs memory and a record in a snapshot. From then on, a gap is a start that was never saved, and a start that turns up in one is ignored.
