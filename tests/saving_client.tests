@@ -1,0 +1,83 @@
+import bytes
+import runonce { ClientRecord, OtherSession, RequestId, SavingClient, Sequence, SessionId, Stamp }
+import ./helpers { Host }
+
+const session_1 = SessionId { serial: 1, token: [7; 16] }
+
+// A saving client, and the records that it has saved, which are all that survives a crash.
+type App { client: SavingClient<Text>, disk: List<List<u8>> = [] }
+
+fn App.new(session: SessionId) -> App { App { client: SavingClient.new(session) } }
+
+fn App.id(self, sequence: Sequence) -> RequestId {
+  RequestId { session: @client.session, sequence }
+}
+
+fn App.start(edit self) -> ClientRecord<Text> { @client.start("pay 5").1 }
+
+fn App.save(edit self, record: ClientRecord<Text>) {
+  @disk.push(bytes.encode(record))
+  @client.apply(record)
+}
+
+// Starts a request, saves that, and returns its number.
+fn App.start_saved(edit self) -> Int {
+  (id, record) = @client.start("pay 5")
+  @save(record)
+  id.sequence
+}
+
+fn App.saved(self) -> List<ClientRecord<Text>> {
+  @disk.map(saved => bytes.try_decode<ClientRecord<Text>>(saved) else panic("it didn't read back"))
+}
+
+fn App.restart(edit self) { self = rebuilt(@client.session, @saved()) }
+
+fn rebuilt(session: SessionId, records: [ClientRecord<Text>]) -> App {
+  var app = App.new(session)
+  for record in records { app.save(record) }
+  app
+}
+
+fn App.pending(self) -> List<Int> { @client.pending().map(id => Int(id.sequence)) }
+
+fn App.stamp(self, sequence: Sequence) -> Stamp {
+  (stamp, request) = @client.retry(@id(sequence)) else panic("the request has no stamp")
+  expect stamp.id == @id(sequence) and request == "pay 5"
+  stamp
+}
+
+test "after a restart, a lost answer is replayed, and the next payment runs" {
+  var host = Host.new()
+  var app = App.new(host.open())
+  (id, record) = app.client.start("pay 5")
+  expect id == app.id(1) and app.client.retry(id) is none
+  expect app.pending() == [] and not app.client.awaits(id)
+
+  app.save(record)
+  expect app.stamp(1).lowest_awaited == 1 and app.client.awaits(id)
+  host.run(app.stamp(1), "pay 5", "paid")
+
+  app.restart()
+  expect app.pending() == [1] and app.stamp(1).lowest_awaited == 1
+  expect host.ask(app.stamp(1), "pay 5") == "replay paid"
+  expect app.start_saved() == 2 and app.stamp(2).lowest_awaited == 1
+  expect host.ask(app.stamp(2), "pay 5") == "execute"
+}
+
+test "a start that isn't saved holds back the acknowledgment, until a restart loses it" {
+  var app = App.new(session_1)
+  _ = app.start()
+  expect app.start_saved() == 2 and app.stamp(2).lowest_awaited == 1
+
+  app.restart()
+  expect app.pending() == [2] and app.stamp(2).lowest_awaited == 2
+  expect app.start_saved() == 3
+}
+
+test "a session with the same serial and another token is another session" {
+  var app = App.new(session_1), other = App.new(SessionId { ..session_1, token: [8; 16] })
+  expect app.client.apply(other.start()) fails OtherSession { session: other.client.session }
+  expect app.pending() == [] and app.start_saved() == 1
+  expect app.client.retry(other.id(1)) is none and not app.client.awaits(other.id(1))
+}
