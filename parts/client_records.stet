@@ -5,7 +5,9 @@ part of runonce
 // `SavingClient.apply`. Its session says which client it's for, so one log can serve several.
 pub data ClientRecord<Request: Owned> { session: SessionId, change: ClientChange<Request> }
 
-pub type ClientChange<Request: Owned> = started(Sequence, Request)
+pub type ClientChange<Request: Owned> =
+  | started(Sequence, Request)
+  | finished(Span)  // No request with one of these numbers is ever awaited again.
 
 pub ClientRecord<Request: Owned + Bytes<For>> is Bytes
 pub ClientRecord<Request: Owned + Json> is Json
@@ -21,6 +23,7 @@ OtherSession is Shown {
 pub spec fn ClientRecord.highest(self) -> Int {
   match @change {
     :started(sequence, _) => sequence
+    :finished(span) => span.last
   }
 }
 
@@ -31,4 +34,8 @@ pub spec fn ClientRecord.request(self, id: RequestId) -> Request? {
   } else {
     none
   }
+}
+
+pub spec fn ClientRecord.finishes(self, id: RequestId) -> Bool {
+  @session == id.session and @change is :finished(span) and span.covers(id.sequence)
 }

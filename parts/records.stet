@@ -7,7 +7,7 @@ pub type Digest = [u8; 32]
 // A request's result, and the contents that it's the result of.
 pub data Outcome<Reply: Owned> { digest: Digest, reply: Reply }
 
-// The sessions whose serials are from `first` to `last`, including both.
+// The serials of sessions, or the numbers of requests, from `first` to `last`, including both.
 pub type Span = spans.Span
 
 // A change to what a server has to remember. Save it, and only then pass it to `Server.apply`.

@@ -10,16 +10,37 @@ pub unique type SavingClient<Request: Owned + Copy> {
   highest_applied: Int where it >= 0,
   starting: SortedMap<Sequence, ()>,  // Starts whose records haven't been applied.
   awaited: SortedMap<Sequence, Request>,
+  finishing: SortedMap<Sequence, ()>,  // Finishes whose records haven't been applied.
+
+  // Numbers that this client will never await, even if it's given an old start for one.
+  closed: SpanSet,
 }
-  claim @starting.is_valid() and @awaited.is_valid()
+  claim @starting.is_valid() and @awaited.is_valid() and @finishing.is_valid()
   claim @highest_applied <= @last_sequence
   claim every entry in @starting.entries() { entry.key <= @last_sequence }
   claim every entry in @awaited.entries() { entry.key <= @highest_applied }
+  claim every entry in @starting.entries() { @awaited.value_of(entry.key) is none }
+  claim every entry in @finishing.entries() { @awaited.value_of(entry.key) is not none }
+  claim every number: Sequence {
+    if @closed.covers(number) {
+      number <= @last_sequence
+        and @awaited.value_of(number) is none
+        and @starting.value_of(number) is none
+    }
+  }
+
+  // Only a saved record adds, changes or removes an awaited request, or raises the highest number.
+  claim every pub method except [apply] {
+    @highest_number() == (old self).highest_number()
+      and every id: RequestId { identical(@request(id), (old self).request(id)) }
+  }
 
 // After a restart, `apply` every saved record of the session before you call anything else.
 pub fn SavingClient.new(session: SessionId) -> SavingClient<Request> {
   claim result.session == session and result.last_number() == 0 and result.highest_number() == 0
-  claim every id: RequestId { result.request(id) is none and not result.is_starting(id) }
+  claim every id: RequestId {
+    result.request(id) is none and not result.is_starting(id) and not result.is_closed(id)
+  }
 
   SavingClient {
     session,
@@ -27,6 +48,8 @@ pub fn SavingClient.new(session: SessionId) -> SavingClient<Request> {
     highest_applied: 0,
     starting: SortedMap.new(),
     awaited: SortedMap.new(),
+    finishing: SortedMap.new(),
+    closed: SpanSet.new(),
   }
 }
 
@@ -35,18 +58,48 @@ pub fn SavingClient.new(session: SessionId) -> SavingClient<Request> {
 pub fn SavingClient.start(edit self, take request: Request) -> (RequestId, ClientRecord<Request>) {
   claim result.0.session == @session and result.0.sequence == (old self).last_number() + 1
   claim identical(result.1.request(result.0), some(old request))
-  claim @last_number() == result.0.sequence and @highest_number() == (old self).highest_number()
+  claim @last_number() == result.0.sequence
   claim every id: RequestId {
     @is_starting(id) == (id == result.0 or (old self).is_starting(id))
   }
 
-  claim every id: RequestId { identical(@request(id), (old self).request(id)) }
+  claim every id: RequestId { @is_finishing(id) == (old self).is_finishing(id) }
+  claim every id: RequestId { @is_closed(id) == (old self).is_closed(id) }
 
   @last_sequence += 1
   sequence: Sequence = @last_sequence
   _ = @starting.put(sequence, ())
   record = ClientRecord { session: @session, change: :started(sequence, request) }
   (RequestId { session: @session, sequence }, record)
+}
+
+// Returns an awaited request that was answered, or that you've given up on, and the record to save
+// with whatever you do about that. The request stays awaited until you've applied the record, but a
+// second answer gets none, and you should ignore it.
+pub fn SavingClient.finish(edit self, id: RequestId) -> (Request, ClientRecord<Request>)? {
+  claim (result is not none) == ((old self).awaits(id) and not (old self).is_finishing(id))
+  claim if result is some((request, record)) {
+    identical(some(request), @request(id))
+      and record.session == @session
+      and record.change is :finished(span)
+      and span.first == span.last == id.sequence
+  } else {
+    identical(self, old self)
+  }
+
+  claim every other: RequestId {
+    @is_finishing(other) == ((old self).is_finishing(other) or (other == id and @awaits(id)))
+      and @is_starting(other) == (old self).is_starting(other)
+      and @is_closed(other) == (old self).is_closed(other)
+  }
+
+  claim @last_number() == (old self).last_number()
+
+  if id.session != @session or @finishing.has(id.sequence) { return none }
+  request = try @awaited.get(id.sequence)
+  _ = @finishing.put(id.sequence, ())
+  span = Span { first: id.sequence, last: id.sequence }
+  (request, ClientRecord { session: @session, change: :finished(span) })
 }
 
 // Takes in a record that has been saved, just now or before a restart. Records may come in any
@@ -61,8 +114,14 @@ pub fn SavingClient.apply(edit self, take record: ClientRecord<Request>) fails O
 
   claim every id: RequestId {
     if succeeds {
-      identical(@request(id), (old self).request(id) else (old record).request(id))
-        and @is_starting(id) == ((old self).is_starting(id) and (old record).request(id) is none)
+      @is_closed(id) == ((old self).is_closed(id) or (old record).finishes(id))
+        and identical(
+          @request(id),
+          if @is_closed(id) { none } else { (old self).request(id) else (old record).request(id) },
+        )
+        and @is_starting(id)
+          == ((old self).is_starting(id) and not @is_closed(id) and @request(id) is none)
+        and @is_finishing(id) == ((old self).is_finishing(id) and not @is_closed(id))
     }
   }
 
@@ -71,7 +130,16 @@ pub fn SavingClient.apply(edit self, take record: ClientRecord<Request>) fails O
     :started(sequence, request) => {
       @reach(sequence)
       _ = @starting.remove(sequence)
-      if not @awaited.has(sequence) { _ = @awaited.put(sequence, request) }
+      if not @closed.has(sequence) and not @awaited.has(sequence) {
+        _ = @awaited.put(sequence, request)
+      }
+    }
+    :finished(span) => {
+      @reach(span.last)
+      key_ranges.remove(edit @starting, span.first, span.last)
+      key_ranges.remove(edit @awaited, span.first, span.last)
+      key_ranges.remove(edit @finishing, span.first, span.last)
+      @closed.add(span)
     }
   }
 }
@@ -131,6 +199,16 @@ pub spec fn SavingClient.request(self, id: RequestId) -> Request? {
 // Whether this client has started a request, and that's neither applied nor withdrawn.
 pub spec fn SavingClient.is_starting(self, id: RequestId) -> Bool {
   id.session == @session and @starting.value_of(id.sequence) is not none
+}
+
+// Whether this client has finished a request, and that's neither applied nor withdrawn.
+pub spec fn SavingClient.is_finishing(self, id: RequestId) -> Bool {
+  id.session == @session and @finishing.value_of(id.sequence) is not none
+}
+
+// Whether a request is finished, or it's known that its start was never saved.
+pub spec fn SavingClient.is_closed(self, id: RequestId) -> Bool {
+  id.session == @session and @closed.covers(id.sequence)
 }
 
 // One less than the next request's number.

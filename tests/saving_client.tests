@@ -15,6 +15,16 @@ fn App.id(self, sequence: Sequence) -> RequestId {
 
 fn App.start(edit self) -> ClientRecord<Text> { @client.start("pay 5").1 }
 
+fn App.finish(edit self, sequence: Sequence) -> ClientRecord<Text> {
+  (request, record) = @client.finish(@id(sequence)) else panic("the request wasn't finished")
+  expect request == "pay 5"
+  record
+}
+
+fn App.can_finish(edit self, sequence: Sequence) -> Bool {
+  @client.finish(@id(sequence)) is not none
+}
+
 fn App.save(edit self, record: ClientRecord<Text>) {
   @disk.push(bytes.encode(record))
   @client.apply(record)
@@ -80,4 +90,34 @@ test "a session with the same serial and another token is another session" {
   expect app.client.apply(other.start()) fails OtherSession { session: other.client.session }
   expect app.pending() == [] and app.start_saved() == 1
   expect app.client.retry(other.id(1)) is none and not app.client.awaits(other.id(1))
+  expect app.client.finish(other.id(1)) is none and app.can_finish(1)
+}
+
+test "a request is finished once, and is awaited until that's saved" {
+  var app = App.new(session_1)
+  start = app.start()
+  expect not app.can_finish(1)
+  app.save(start)
+
+  finish = app.finish(1)
+  app.save(start)
+  expect not app.can_finish(1) and app.pending() == [1] and app.stamp(1).lowest_awaited == 1
+
+  app.save(finish)
+  app.save(start)
+  expect not app.can_finish(1) and app.pending() == []
+  expect app.client.acknowledgment().lowest_awaited == 2
+}
+
+test "a client is rebuilt from records in reverse and repeated, and refuses another session's" {
+  var app = App.new(session_1), other = App.new(SessionId { ..session_1, serial: 2 })
+  for _ in 1..=3 { _ = app.start_saved() }
+  for sequence in 2..=3 { app.save(app.finish(sequence)) }
+  for _ in 1..=8 { _ = other.start() }
+  ninth = other.start()
+  expect ninth.session.serial == 2
+
+  var after = rebuilt(session_1, app.saved().reversed().flat_map(record => [record, record]))
+  expect after.client.apply(ninth) fails OtherSession { .. }
+  expect after.pending() == [1] and after.start_saved() == 4
 }
