@@ -3,11 +3,18 @@ part of runonce
 
 // A change to what a client has to remember. Save it, and only then pass it to
 // `SavingClient.apply`. Its session says which client it's for, so one log can serve several.
-pub data ClientRecord<Request: Owned> { session: SessionId, change: ClientChange<Request> }
+pub data ClientRecord<Request: Owned> {
+  session: SessionId,
+  change: ClientChange<Request>,
+  origin: Origin? = none,  // Only `withdraw` reads this.
+}
 
 pub type ClientChange<Request: Owned> =
   | started(Sequence, Request)
   | finished(Span)  // No request with one of these numbers is ever awaited again.
+
+// Which client made a start or a finish, by its random bytes, and which of its records that was.
+pub data Origin { client: [u8; 16], number: Int }
 
 pub ClientRecord<Request: Owned + Bytes<For>> is Bytes
 pub ClientRecord<Request: Owned + Json> is Json

@@ -6,11 +6,15 @@ part of runonce
 // numbers again.
 pub unique type SavingClient<Request: Owned + Copy> {
   pub readonly session: SessionId,
+  token: Token,  // Tells this client's records from those of one with the same records and calls.
+  last_record: Int where it >= 0,
   last_sequence: Int where it >= 0,  // The highest number that was handed out or applied.
   highest_applied: Int where it >= 0,
-  starting: SortedMap<Sequence, ()>,  // Starts whose records haven't been applied.
   awaited: SortedMap<Sequence, Request>,
-  finishing: SortedMap<Sequence, ()>,  // Finishes whose records haven't been applied.
+
+  // The starts and finishes that are neither applied nor withdrawn, each with its record's number.
+  starting: SortedMap<Sequence, Int>,
+  finishing: SortedMap<Sequence, Int>,
 
   // Numbers that this client will never await, even if it's given an old start for one.
   closed: SpanSet,
@@ -35,8 +39,15 @@ pub unique type SavingClient<Request: Owned + Copy> {
       and every id: RequestId { identical(@request(id), (old self).request(id)) }
   }
 
-// After a restart, `apply` every saved record of the session before you call anything else.
-pub fn SavingClient.new(session: SessionId) -> SavingClient<Request> {
+  // No record's number is freed for another.
+  claim every method { @token == old @token and @last_record >= old @last_record }
+
+// Each client needs 16 fresh random bytes, such as `Random.bytes(16)`, by which it knows its own
+// records. After a restart, `apply` every saved record of the session before you call anything
+// else.
+pub fn SavingClient.new(session: SessionId, random: [u8]) -> SavingClient<Request> {
+  require random.size == 16
+  claim every at in 0..16 { result.identity()[at] == random[at] }
   claim result.session == session and result.last_number() == 0 and result.highest_number() == 0
   claim every id: RequestId {
     result.request(id) is none and not result.is_starting(id) and not result.is_closed(id)
@@ -44,10 +55,12 @@ pub fn SavingClient.new(session: SessionId) -> SavingClient<Request> {
 
   SavingClient {
     session,
+    token: token_of(random),
+    last_record: 0,
     last_sequence: 0,
     highest_applied: 0,
-    starting: SortedMap.new(),
     awaited: SortedMap.new(),
+    starting: SortedMap.new(),
     finishing: SortedMap.new(),
     closed: SpanSet.new(),
   }
@@ -58,6 +71,7 @@ pub fn SavingClient.new(session: SessionId) -> SavingClient<Request> {
 pub fn SavingClient.start(edit self, take request: Request) -> (RequestId, ClientRecord<Request>) {
   claim result.0.session == @session and result.0.sequence == (old self).last_number() + 1
   claim identical(result.1.request(result.0), some(old request))
+  claim @has_just_made(old self, result.1)
   claim @last_number() == result.0.sequence
   claim every id: RequestId {
     @is_starting(id) == (id == result.0 or (old self).is_starting(id))
@@ -68,8 +82,8 @@ pub fn SavingClient.start(edit self, take request: Request) -> (RequestId, Clien
 
   @last_sequence += 1
   sequence: Sequence = @last_sequence
-  _ = @starting.put(sequence, ())
-  record = ClientRecord { session: @session, change: :started(sequence, request) }
+  record = @record(:started(sequence, request))
+  _ = @starting.put(sequence, @last_record)
   (RequestId { session: @session, sequence }, record)
 }
 
@@ -83,6 +97,7 @@ pub fn SavingClient.finish(edit self, id: RequestId) -> (Request, ClientRecord<R
       and record.session == @session
       and record.change is :finished(span)
       and span.first == span.last == id.sequence
+      and @has_just_made(old self, record)
   } else {
     identical(self, old self)
   }
@@ -97,9 +112,9 @@ pub fn SavingClient.finish(edit self, id: RequestId) -> (Request, ClientRecord<R
 
   if id.session != @session or @finishing.has(id.sequence) { return none }
   request = try @awaited.get(id.sequence)
-  _ = @finishing.put(id.sequence, ())
-  span = Span { first: id.sequence, last: id.sequence }
-  (request, ClientRecord { session: @session, change: :finished(span) })
+  record = @record(:finished(Span { first: id.sequence, last: id.sequence }))
+  _ = @finishing.put(id.sequence, @last_record)
+  (request, record)
 }
 
 // Takes in a record that has been saved, just now or before a restart. Records may come in any
@@ -125,6 +140,12 @@ pub fn SavingClient.apply(edit self, take record: ClientRecord<Request>) fails O
     }
   }
 
+  // What has been applied can't be withdrawn, and nothing becomes withdrawable again.
+  claim not @can_withdraw(old record)
+  claim every other: ClientRecord<Request> {
+    if @can_withdraw(other) { (old self).can_withdraw(other) }
+  }
+
   if record.session != @session { fail OtherSession { session: record.session } }
   match take record.change {
     :started(sequence, request) => {
@@ -140,6 +161,46 @@ pub fn SavingClient.apply(edit self, take record: ClientRecord<Request>) fails O
       key_ranges.remove(edit @awaited, span.first, span.last)
       key_ranges.remove(edit @finishing, span.first, span.last)
       @closed.add(span)
+    }
+  }
+}
+
+// Takes back a start or a finish whose record certainly wasn't saved. A withdrawn start is never
+// sent, and after a withdrawn finish the request can be finished again. Nothing changes if the
+// record has been applied or withdrawn already, or another client made it.
+//
+// Careful: a save that timed out may still have worked. Don't withdraw it until you know.
+pub fn SavingClient.withdraw(edit self, record: ClientRecord<Request>) {
+  spec counts = (old self).can_withdraw(record)
+
+  claim counts or identical(self, old self)
+  claim every id: RequestId {
+    is_its_start = counts and record.request(id) is not none
+    is_its_finish = counts and record.finishes(id)
+    @is_starting(id) == ((old self).is_starting(id) and not is_its_start)
+      and @is_closed(id) == ((old self).is_closed(id) or is_its_start)
+      and @is_finishing(id) == ((old self).is_finishing(id) and not is_its_finish)
+  }
+
+  claim not @can_withdraw(record) and every other: ClientRecord<Request> {
+    if @can_withdraw(other) { (old self).can_withdraw(other) }
+  }
+
+  claim @last_number() == (old self).last_number()
+
+  origin = record.origin else return
+  if record.session != @session or origin.client != @token { return }
+  match record.change {
+    :started(sequence, _) => {
+      if @starting.get(sequence) != origin.number { return }
+      _ = @starting.remove(sequence)
+
+      // Otherwise each withdrawn start would split a run of finished requests in two.
+      @closed.add(Span { first: sequence, last: sequence })
+    }
+    :finished(span) => {
+      if span.first != span.last or @finishing.get(span.first) != origin.number { return }
+      _ = @finishing.remove(span.first)
     }
   }
 }
@@ -178,6 +239,12 @@ pub fn SavingClient.acknowledgment(self) -> Acknowledgment {
   Acknowledgment { session: @session, lowest_awaited: @lowest_awaited() }
 }
 
+fn SavingClient.record(edit self, take change: ClientChange<Request>) -> ClientRecord<Request> {
+  @last_record += 1
+  origin = Origin { client: @token, number: @last_record }
+  ClientRecord { session: @session, change, origin }
+}
+
 fn SavingClient.reach(edit self, applied: Sequence) {
   @last_sequence = max(@last_sequence, applied)
   @highest_applied = max(@highest_applied, applied)
@@ -209,6 +276,39 @@ pub spec fn SavingClient.is_finishing(self, id: RequestId) -> Bool {
 // Whether a request is finished, or it's known that its start was never saved.
 pub spec fn SavingClient.is_closed(self, id: RequestId) -> Bool {
   id.session == @session and @closed.covers(id.sequence)
+}
+
+// The random bytes that a client was made from.
+pub spec fn SavingClient.identity(self) -> [u8; 16] { @token }
+
+pub spec fn SavingClient.has_made(self, record: ClientRecord<Request>) -> Bool {
+  record.origin is some(origin) and origin.client == @token and origin.number <= @last_record
+}
+
+// Whether a record is this client's own start or finish, and is neither applied nor withdrawn.
+pub spec fn SavingClient.can_withdraw(self, record: ClientRecord<Request>) -> Bool {
+  record.session == @session
+    and record.origin is some(origin)
+    and origin.client == @token
+    and match record.change {
+      :started(sequence, _) => @starting.value_of(sequence) == origin.number
+      :finished(span) =>
+        span.first == span.last and @finishing.value_of(span.first) == origin.number
+    }
+}
+
+// Whether a record is new and can be withdrawn, while it's as it was for each earlier one.
+pub spec fn SavingClient.has_just_made(
+  self,
+  before: SavingClient<Request>,
+  record: ClientRecord<Request>,
+) -> Bool {
+  @has_made(record)
+    and not before.has_made(record)
+    and @can_withdraw(record)
+    and every earlier: ClientRecord<Request> {
+      if before.has_made(earlier) { @can_withdraw(earlier) == before.can_withdraw(earlier) }
+    }
 }
 
 // One less than the next request's number.

@@ -7,7 +7,9 @@ const session_1 = SessionId { serial: 1, token: [7; 16] }
 // A saving client, and the records that it has saved, which are all that survives a crash.
 type App { client: SavingClient<Text>, disk: List<List<u8>> = [] }
 
-fn App.new(session: SessionId) -> App { App { client: SavingClient.new(session) } }
+fn App.new(session: SessionId) -> App {
+  App { client: SavingClient.new(session, Random.bytes(16)) }
+}
 
 fn App.id(self, sequence: Sequence) -> RequestId {
   RequestId { session: @client.session, sequence }
@@ -50,6 +52,8 @@ fn rebuilt(session: SessionId, records: [ClientRecord<Text>]) -> App {
 }
 
 fn App.pending(self) -> List<Int> { @client.pending().map(id => Int(id.sequence)) }
+
+fn App.lowest_awaited(self) -> Int { @client.acknowledgment().lowest_awaited }
 
 fn App.stamp(self, sequence: Sequence) -> Stamp {
   (stamp, request) = @client.retry(@id(sequence)) else panic("the request has no stamp")
@@ -106,7 +110,7 @@ test "a request is finished once, and is awaited until that's saved" {
   app.save(finish)
   app.save(start)
   expect not app.can_finish(1) and app.pending() == []
-  expect app.client.acknowledgment().lowest_awaited == 2
+  expect app.lowest_awaited() == 2
 }
 
 test "a client is rebuilt from records in reverse and repeated, and refuses another session's" {
@@ -120,4 +124,86 @@ test "a client is rebuilt from records in reverse and repeated, and refuses anot
   var after = rebuilt(session_1, app.saved().reversed().flat_map(record => [record, record]))
   expect after.client.apply(ninth) fails OtherSession { .. }
   expect after.pending() == [1] and after.start_saved() == 4
+}
+
+test "after a withdrawn finish, the request can be finished again" {
+  var app = App.new(session_1)
+  for _ in 1..=2 { _ = app.start_saved() }
+  first = app.finish(1)
+  expect not app.can_finish(1)
+  expect app.pending() == [1, 2] and app.stamp(2).lowest_awaited == 1
+
+  app.client.withdraw(first)
+  second = app.finish(1)
+  app.client.withdraw(first)  // This mustn't be taken for the second.
+  expect not app.can_finish(1)
+
+  app.save(second)
+  expect app.pending() == [2] and app.stamp(2).lowest_awaited == 2
+}
+
+test "a withdrawn start's number isn't acknowledged, since a restart gives it out again" {
+  var host = Host.new()
+  var app = App.new(host.open())
+  _ = app.start_saved()
+  app.save(app.finish(1))
+  app.client.withdraw(app.start())
+  expect app.lowest_awaited() == 2 and app.client.retry(app.id(2)) is none
+  kept_alive = host.server.keep_alive(app.client.acknowledgment(), Clock.monotonic())
+  _ = host.commit(kept_alive else panic("nothing was acknowledged"))
+
+  restarts = each(false, true)
+  if restarts { app.restart() }
+  next: Sequence = if restarts { 2 } else { 3 }
+  expect app.start_saved() == next and app.stamp(next).lowest_awaited == next
+  expect host.ask(app.stamp(next), "pay 5") == "execute"
+}
+
+test "withdrawing a replaced client's finish changes nothing" {
+  var a = App.new(session_1)
+  _ = a.start_saved()
+  lost = a.finish(1)
+
+  var b = rebuilt(session_1, a.saved())
+  finish = b.finish(1)
+  b.client.withdraw(lost)
+  expect not b.can_finish(1)
+
+  b.save(finish)
+  expect b.pending() == [] and b.lowest_awaited() == 2
+}
+
+test "withdrawing changes nothing on a twin with the same records and calls" {
+  var twins = [App.new(session_1), App.new(session_1)]
+  for edit twin in twins { _ = twin.start_saved() }
+  others = [twins[0].finish(1), twins[0].start()]
+  _ = twins[1].finish(1)
+  start = twins[1].start()
+
+  for record in others { twins[1].client.withdraw(record) }
+  twins[1].save(start)
+  expect not twins[1].can_finish(1) and twins[1].pending() == [1, 2]
+}
+
+test "withdrawing what has been applied changes nothing" {
+  var app = App.new(session_1)
+  start = app.start()
+  app.save(start)
+  finish = app.finish(1)
+  app.client.withdraw(start)
+  expect app.pending() == [1] and not app.can_finish(1)
+
+  app.save(finish)
+  app.client.withdraw(finish)
+  expect app.pending() == [] and not app.can_finish(1) and app.lowest_awaited() == 2
+}
+
+// By then it may have been acknowledged.
+test "a withdrawn start is never sent, even if it's applied after all" {
+  var app = App.new(session_1)
+  start = app.start()
+  app.client.withdraw(start)
+  expect app.start_saved() == 2 and app.stamp(2).lowest_awaited == 2
+  app.save(start)
+  expect app.pending() == [2]
 }
