@@ -66,6 +66,30 @@ pub fn SpanSet.spans(self) -> List<Span> {
   @runs.values()
 }
 
+// Returns the runs in ascending order, without the numbers above a limit.
+pub fn SpanSet.spans_up_to(self, limit: Int) -> List<Span> {
+  claim every span in result { span.last <= limit }
+  claim every number: Int {
+    (@covers(number) and number <= limit) == any span in result { span.covers(number) }
+  }
+
+  runs = @spans()
+  var kept = List<Span>()
+  for at, run in runs {
+    invariant every span in kept { span.last <= limit }
+    invariant every number: Int {
+      (number <= limit and any span in runs[..at] { span.covers(number) })
+        == any span in kept { span.covers(number) }
+    }
+
+    if run.first <= limit {
+      kept.push(Span { first: run.first, last: min(run.last, limit) })
+    }
+  }
+
+  kept
+}
+
 // Returns the first run that ends at or after a number.
 fn SpanSet.first_reaching(self, number: Int) -> Span? {
   claim if result is some(run) { run.last >= number and @runs.value_of(run.last) == run }

@@ -7,6 +7,9 @@ test "a SpanSet agrees with a plain set" (additions: List<(Start, Extra)>) {
     set.add(Span { first, last: first + extra })
     for number in first..=first + extra { model.add(number) }
     for number in 0..36 { expect set.has(number) == model.has(number) }
+    limit = first + 2
+    expect set.spans_up_to(limit).sum(span => span.last - span.first + 1)
+      == model.count(number => number <= limit)
     expect set.spans().size == model.count(number => not model.has(number - 1))
   }
 }

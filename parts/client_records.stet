@@ -26,6 +26,40 @@ OtherSession is Shown {
   fn text(self) -> Text { "the record belongs to another session" }
 }
 
+fn starts_of<Request: Owned + Copy>(
+  session: SessionId,
+  requests: SortedMap<Sequence, Request>,
+) -> List<ClientRecord<Request>> {
+  proved require requests.is_valid()
+  claim every record in result {
+    record.session == session
+      and record.change is :started(sequence, request)
+      and identical(requests.value_of(sequence), some(request))
+  }
+
+  claim every id: RequestId {
+    if id.session == session and requests.value_of(id.sequence) is not none {
+      any record in result { record.request(id) is not none }
+    }
+  }
+
+  requests.iter()
+    .map((sequence, request) => ClientRecord { session, change: :started(sequence, request) })
+}
+
+fn finishes_of<Request: Owned>(session: SessionId, runs: [Span]) -> List<ClientRecord<Request>> {
+  claim every record in result {
+    record.session == session and record.change is :finished(span) and runs.has(span)
+  }
+
+  claim every id: RequestId {
+    (id.session == session and any span in runs { span.covers(id.sequence) })
+      == any record in result { record.finishes(id) }
+  }
+
+  runs.map(span => ClientRecord { session, change: :finished(span) })
+}
+
 // The highest number that a record names.
 pub spec fn ClientRecord.highest(self) -> Int {
   match @change {

@@ -21,6 +21,9 @@ pub unique type SavingClient<Request: Owned + Copy> {
 }
   claim @starting.is_valid() and @awaited.is_valid() and @finishing.is_valid()
   claim @highest_applied <= @last_sequence
+  claim @highest_applied == 0
+    or @closed.covers(@highest_applied)
+    or @awaited.value_of(@highest_applied) is not none
   claim every entry in @starting.entries() { entry.key <= @last_sequence }
   claim every entry in @awaited.entries() { entry.key <= @highest_applied }
   claim every entry in @starting.entries() { @awaited.value_of(entry.key) is none }
@@ -147,22 +150,26 @@ pub fn SavingClient.apply(edit self, take record: ClientRecord<Request>) fails O
   }
 
   if record.session != @session { fail OtherSession { session: record.session } }
-  match take record.change {
+  highest = match take record.change {
     :started(sequence, request) => {
-      @reach(sequence)
       _ = @starting.remove(sequence)
       if not @closed.has(sequence) and not @awaited.has(sequence) {
         _ = @awaited.put(sequence, request)
       }
+
+      sequence
     }
     :finished(span) => {
-      @reach(span.last)
       key_ranges.remove(edit @starting, span.first, span.last)
       key_ranges.remove(edit @awaited, span.first, span.last)
       key_ranges.remove(edit @finishing, span.first, span.last)
       @closed.add(span)
+      span.last
     }
   }
+
+  @last_sequence = max(@last_sequence, highest)
+  @highest_applied = max(@highest_applied, highest)
 }
 
 // Takes back a start or a finish whose record certainly wasn't saved. A withdrawn start is never
@@ -239,15 +246,39 @@ pub fn SavingClient.acknowledgment(self) -> Acknowledgment {
   Acknowledgment { session: @session, lowest_awaited: @lowest_awaited() }
 }
 
+// Returns records that can replace all those applied so far. Once they're saved, the old ones can
+// be deleted in any order.
+//
+// Careful: keep any record that has been saved but not yet applied, since this leaves it out.
+pub fn SavingClient.snapshot(self) -> List<ClientRecord<Request>> {
+  claim every record in result {
+    record.session == @session and record.highest() <= @highest_number()
+  }
+
+  claim every id: RequestId {
+    (@is_closed(id) and id.sequence <= @highest_number())
+      == any record in result { record.finishes(id) }
+  }
+
+  claim every id: RequestId {
+    @awaits(id) == any record in result { record.request(id) is not none }
+  }
+
+  claim every record in result {
+    every id: RequestId {
+      record.request(id) is none or identical(record.request(id), @request(id))
+    }
+  }
+
+  // A withdrawn number above the highest applied is left out, since a restart may give it out.
+  finishes_of<Request>(@session, @closed.spans_up_to(@highest_applied))
+    + starts_of(@session, @awaited)
+}
+
 fn SavingClient.record(edit self, take change: ClientChange<Request>) -> ClientRecord<Request> {
   @last_record += 1
   origin = Origin { client: @token, number: @last_record }
   ClientRecord { session: @session, change, origin }
-}
-
-fn SavingClient.reach(edit self, applied: Sequence) {
-  @last_sequence = max(@last_sequence, applied)
-  @highest_applied = max(@highest_applied, applied)
 }
 
 // A restart may hand out any number above the highest applied, so none of those is acknowledged.

@@ -1,4 +1,5 @@
 import bytes
+import json
 import runonce { ClientRecord, OtherSession, RequestId, SavingClient, Sequence, SessionId, Stamp }
 import ./helpers { Host }
 
@@ -206,4 +207,67 @@ test "a withdrawn start is never sent, even if it's applied after all" {
   expect app.start_saved() == 2 and app.stamp(2).lowest_awaited == 2
   app.save(start)
   expect app.pending() == [2]
+}
+
+test "a start that wasn't applied when a snapshot was taken still counts" {
+  var app = App.new(session_1)
+  first = app.start()
+  _ = app.start_saved()
+  app.save(app.finish(2))
+  snapshot = app.client.snapshot()
+
+  var alone = rebuilt(session_1, snapshot)
+  expect alone.pending() == []
+  second_hand = alone.client.snapshot()
+  expect alone.start_saved() == 3
+
+  var after =
+    rebuilt(session_1, each(snapshot + [first], [first] + snapshot, second_hand + [first]))
+  expect after.pending() == [1] and after.stamp(1).lowest_awaited == 1
+  expect after.start_saved() == 3
+}
+
+test "a snapshot leaves out a finish that wasn't applied, and a last start that was withdrawn" {
+  var app = App.new(session_1)
+  for _ in 1..=2 { _ = app.start_saved() }
+  app.save(app.finish(2))
+  finish = app.finish(1)
+  app.client.withdraw(app.start())
+
+  var after = rebuilt(session_1, app.client.snapshot())
+  expect after.pending() == [1]
+  after.save(finish)
+  expect after.pending() == [] and after.lowest_awaited() == 3 and after.start_saved() == 3
+}
+
+test "a snapshot stays small behind a stuck request" {
+  set_time_limit(120s)
+  var app = App.new(session_1)
+  _ = app.start_saved()
+  var seventh = List<ClientRecord<Text>>()
+  for sequence in 2..=1_000_000 {
+    start = app.start()
+    if sequence == 7 { seventh.push(start) }
+    app.client.apply(start)
+    app.client.apply(app.finish(sequence))
+  }
+
+  snapshot = app.client.snapshot()
+  expect bytes.encode(snapshot).size < 1_000 and json.encode(snapshot).size < 1_000
+  for records in [snapshot, snapshot + seventh, seventh + snapshot] {
+    var after = rebuilt(session_1, records)
+    expect after.pending() == [1] and after.start_saved() == 1_000_001
+  }
+}
+
+test "a snapshot stays small when every other start is withdrawn" {
+  var app = App.new(session_1)
+  _ = app.start_saved()
+  for _ in 0..100 {
+    unsaved = app.start()
+    app.save(app.finish(app.start_saved()))
+    app.client.withdraw(unsaved)
+  }
+
+  expect app.client.snapshot().size == 2
 }
