@@ -7,6 +7,7 @@ part of runonce
 pub unique type SavingClient<Request: Owned + Copy> {
   pub readonly session: SessionId,
   token: Token,  // Tells this client's records from those of one with the same records and calls.
+  is_rebuilding: Bool,
   last_record: Int where it >= 0,
   last_sequence: Int where it >= 0,  // The highest number that was handed out or applied.
   highest_applied: Int where it >= 0,
@@ -21,6 +22,10 @@ pub unique type SavingClient<Request: Owned + Copy> {
 }
   claim @starting.is_valid() and @awaited.is_valid() and @finishing.is_valid()
   claim @highest_applied <= @last_sequence
+  claim if @is_rebuilding {
+    @highest_applied == @last_sequence
+      and every number: Sequence { @starting.value_of(number) is none }
+  }
   claim @highest_applied == 0
     or @closed.covers(@highest_applied)
     or @awaited.value_of(@highest_applied) is not none
@@ -42,6 +47,10 @@ pub unique type SavingClient<Request: Owned + Copy> {
       and every id: RequestId { identical(@request(id), (old self).request(id)) }
   }
 
+  claim every pub method except [start, end_rebuild] {
+    @is_being_rebuilt() == (old self).is_being_rebuilt()
+  }
+
   // No record's number is freed for another.
   claim every method { @token == old @token and @last_record >= old @last_record }
 
@@ -51,6 +60,7 @@ pub unique type SavingClient<Request: Owned + Copy> {
 pub fn SavingClient.new(session: SessionId, random: [u8]) -> SavingClient<Request> {
   require random.size == 16
   claim every at in 0..16 { result.identity()[at] == random[at] }
+  claim result.is_being_rebuilt()
   claim result.session == session and result.last_number() == 0 and result.highest_number() == 0
   claim every id: RequestId {
     result.request(id) is none and not result.is_starting(id) and not result.is_closed(id)
@@ -59,6 +69,7 @@ pub fn SavingClient.new(session: SessionId, random: [u8]) -> SavingClient<Reques
   SavingClient {
     session,
     token: token_of(random),
+    is_rebuilding: true,
     last_record: 0,
     last_sequence: 0,
     highest_applied: 0,
@@ -67,6 +78,18 @@ pub fn SavingClient.new(session: SessionId, random: [u8]) -> SavingClient<Reques
     finishing: SortedMap.new(),
     closed: SpanSet.new(),
   }
+}
+
+// Says that every record from before the restart has been applied, so that a gap in their numbers
+// is a start that was never saved. Until then, each gap takes memory and a record in a snapshot.
+// The first `start` says so too, so you only need this if you take a snapshot before that.
+pub fn SavingClient.end_rebuild(edit self) {
+  claim @has_ended_rebuild(old self)
+  claim identical(self, SavingClient { ..old self, is_rebuilding: false, closed: @closed })
+
+  if not @is_rebuilding { return }
+  @is_rebuilding = false
+  close_gaps(edit @closed, @awaited, @highest_applied)
 }
 
 // Numbers a new request, and returns its id and the record to save with your own changes. Once
@@ -81,8 +104,9 @@ pub fn SavingClient.start(edit self, take request: Request) -> (RequestId, Clien
   }
 
   claim every id: RequestId { @is_finishing(id) == (old self).is_finishing(id) }
-  claim every id: RequestId { @is_closed(id) == (old self).is_closed(id) }
+  claim @has_ended_rebuild(old self)
 
+  @end_rebuild()
   @last_sequence += 1
   sequence: Sequence = @last_sequence
   record = @record(:started(sequence, request))
@@ -289,6 +313,41 @@ fn SavingClient.lowest_awaited(self) -> Sequence {
   min(lowest, @starting.first()?.key else lowest)
 }
 
+// Adds each number from 1 to `highest` that isn't awaited.
+fn close_gaps<Request: Owned>(
+  edit closed: SpanSet,
+  awaited: SortedMap<Sequence, Request>,
+  highest: Int,
+) {
+  proved require awaited.is_valid(),
+    highest >= 0,
+    every entry in awaited.entries() { entry.key <= highest }
+  claim every number: Sequence {
+    closed.covers(number)
+      == ((old closed).covers(number) or (number <= highest and awaited.value_of(number) is none))
+  }
+
+  spec all = awaited.entries()
+  var done = 0
+  for at, entry in awaited.iter() {
+    invariant at <= all.size and identical(_rest.entries(), all[at..])
+    invariant done == if at == 0 { 0 } else { all[at - 1].key }
+    invariant every number: Sequence {
+      closed.covers(number)
+        == ((old closed).covers(number) or (number <= done and awaited.value_of(number) is none))
+    }
+
+    prove at < all.size and identical(entry, all[at])
+    prove done < entry.key and awaited.value_of(entry.key) is not none
+    prove every other in all { other.key <= done or other.key >= entry.key }
+    if done + 1 < entry.key { closed.add(Span { first: done + 1, last: entry.key - 1 }) }
+    done = entry.key
+  }
+
+  prove every other in all { other.key <= done }
+  if done < highest { closed.add(Span { first: done + 1, last: highest }) }
+}
+
 // What was started under an id, if it's awaited.
 pub spec fn SavingClient.request(self, id: RequestId) -> Request? {
   if id.session == @session { @awaited.value_of(id.sequence) } else { none }
@@ -307,6 +366,18 @@ pub spec fn SavingClient.is_finishing(self, id: RequestId) -> Bool {
 // Whether a request is finished, or it's known that its start was never saved.
 pub spec fn SavingClient.is_closed(self, id: RequestId) -> Bool {
   id.session == @session and @closed.covers(id.sequence)
+}
+
+pub spec fn SavingClient.is_being_rebuilt(self) -> Bool { @is_rebuilding }
+
+// Whether the rebuild is over, and if it wasn't before, just its gaps have been closed.
+pub spec fn SavingClient.has_ended_rebuild(self, before: SavingClient<Request>) -> Bool {
+  not @is_rebuilding and every id: RequestId {
+    is_gap = id.session == @session
+      and id.sequence <= before.highest_number()
+      and before.request(id) is none
+    @is_closed(id) == (before.is_closed(id) or (before.is_being_rebuilt() and is_gap))
+  }
 }
 
 // The random bytes that a client was made from.

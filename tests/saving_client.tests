@@ -44,6 +44,10 @@ fn App.saved(self) -> List<ClientRecord<Text>> {
   @disk.map(saved => bytes.try_decode<ClientRecord<Text>>(saved) else panic("it didn't read back"))
 }
 
+fn App.compact(edit self) {
+  @disk = @client.snapshot().map(record => bytes.encode(record))
+}
+
 fn App.restart(edit self) { self = rebuilt(@client.session, @saved()) }
 
 fn rebuilt(session: SessionId, records: [ClientRecord<Text>]) -> App {
@@ -270,4 +274,33 @@ test "a snapshot stays small when every other start is withdrawn" {
   }
 
   expect app.client.snapshot().size == 2
+}
+
+test "a snapshot stays small when each crash loses a start" {
+  var app = App.new(session_1)
+  _ = app.start_saved()
+  compacts_on_restart = each(false, true)
+  for _ in 0..100 {
+    _ = app.start()
+    app.save(app.finish(app.start_saved()))
+    if not compacts_on_restart { app.compact() }
+    app.restart()
+    if compacts_on_restart {
+      app.client.end_rebuild()
+      app.compact()
+    }
+  }
+
+  // A snapshot from before the crash has a hole for the start that was then being saved.
+  expect app.disk.size == if compacts_on_restart { 2 } else { 3 }
+  expect app.pending() == [1] and app.start_saved() == 202
+}
+
+test "ending a rebuild again doesn't lose a start that's being saved" {
+  var app = App.new(session_1)
+  first = app.start()
+  _ = app.start_saved()
+  app.client.end_rebuild()
+  app.save(first)
+  expect app.pending() == [1, 2]
 }
