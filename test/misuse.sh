@@ -1,5 +1,5 @@
 #!/bin/sh
-# The proofs are about one Client, Server or Attempt. A user who could copy or forge one could use a
+# The proofs are about one client, Server or Attempt. A user who could copy or forge one could use a
 # number twice or run a request twice, so each of these programs has to be refused.
 set -eu
 
@@ -8,7 +8,7 @@ trap "rm -r tmp/misuse" EXIT
 program=tmp/misuse/misuse.stet
 
 check() {
-  printf 'import runonce { Attempt, Client, Server, SessionId }\n%s\n' "$1" > "$program"
+  printf 'import runonce { Attempt, Client, SavingClient, Server, SessionId }\n%s\n' "$1" > "$program"
   stet check "$program" 2>&1
 }
 
@@ -19,7 +19,7 @@ refused() {
   fi
 }
 
-for type in 'Client<Int>' 'Server<Int, Int>' Attempt; do
+for type in 'Client<Int>' 'SavingClient<Int>' 'Server<Int, Int>' Attempt; do
   check "pub fn hand_on(take value: $type) -> $type { value }"
   refused unmet-trait "pub fn duplicate(value: $type) -> $type { copy value }"
 done
@@ -28,3 +28,4 @@ refused private-field 'pub fn forge(a: Attempt) -> Attempt { Attempt { stamp: a.
 refused private-field 'pub fn relabel(edit a: Attempt, b: Attempt) { a.stamp = b.stamp }'
 refused private-field 'pub fn relabel(edit a: Attempt, b: Attempt) { a.digest = b.digest }'
 refused private-field 'pub fn rehome(edit client: Client<Int>, id: SessionId) { client.session = id }'
+refused private-field 'pub fn rehome(edit client: SavingClient<Int>, id: SessionId) { client.session = id }'

@@ -1,9 +1,12 @@
-// Pins what the first release saved and sent. Records outlive a release, and clients are upgraded
+// Pins each form as it was first saved or sent. Records outlive a release, and clients are upgraded
 // apart from their servers, so if one of these fails, mend the type and leave the sample alone.
 import bytes { Bytes }
 import codec
 import json { Json }
-import runonce { Acknowledgment, Outcome, Record, Refusal, RequestId, SessionId, Span, Stamp }
+import runonce {
+  Acknowledgment, ClientRecord, Origin, Outcome, Record, Refusal, RequestId, SavingClient,
+  SessionId, Span, Stamp,
+}
 import ./helpers { Host, stamp }
 
 const session = SessionId {
@@ -33,6 +36,16 @@ const opened_hex = "c110a1" + session_hex
 const completed_hex = "c26675" + stamp_hex + "82b43ff9ac44706169645820" + digest_hex
 const acknowledged_hex = "c1eed4" + acknowledgment_hex
 const expired_hex = "c1bc8582c090f8bb0102"
+
+const origin = Origin { client: [9; 16], number: 7 }
+const origin_hex = "828c13766b500909090909090909090909090909090907"
+const origin_json = `{"client":"CQkJCQkJCQkJCQkJCQkJCQ==","number":7}`
+
+// A client's start of request 5 and finish of 4, and a snapshot's records for 4 and for 1 to 3.
+const start_hex = "8330432073a88f" + origin_hex + "c2c7db05457061792035" + session_hex
+const finish_hex = "8330432073a88f" + origin_hex + "c142db82c090f8bb0404" + session_hex
+const kept_start_hex = "8330432073a88fe0c2c7db04457061792034" + session_hex
+const kept_run_hex = "8330432073a88fe0c142db82c090f8bb0103" + session_hex
 
 fn from_hex(hex: Str) -> List<u8> { codec.from_hex(hex) else panic("a sample isn't hex") }
 
@@ -87,4 +100,44 @@ test "the first release's records still mean what they did" {
   expect host.ask(stamp(session, 5), "pay 6") == "refuse different_contents"
   expect host.ask(stamp(SessionId { ..session, serial: each(1, 2) }, 1), "pay") == "refuse expired"
   expect host.open().serial == 4
+}
+
+test "each kind of client record keeps its saved form" {
+  head = `{"session":` + session_json + `,"change":`
+  tail = `,"origin":` + origin_json + "}"
+  expect_forms<ClientRecord<Text>>(
+    ClientRecord { session, change: :started(5, "pay 5"), origin },
+    start_hex,
+    head + `{"started":[5,"pay 5"]}` + tail,
+  )
+  expect_forms<ClientRecord<Text>>(
+    ClientRecord { session, change: :finished(Span { first: 4, last: 4 }), origin },
+    finish_hex,
+    head + `{"finished":{"first":4,"last":4}}` + tail,
+  )
+  expect_forms<ClientRecord<Text>>(
+    ClientRecord { session, change: :started(4, "pay 4") },
+    kept_start_hex,
+    head + `{"started":[4,"pay 4"]}}`,
+  )
+  expect_forms<ClientRecord<Text>>(
+    ClientRecord { session, change: :finished(Span { first: 1, last: 3 }) },
+    kept_run_hex,
+    head + `{"finished":{"first":1,"last":3}}}`,
+  )
+}
+
+test "any client record reads back from bytes and from JSON" (record: ClientRecord<Text>) {
+  expect bytes.try_decode<ClientRecord<Text>>(bytes.encode(record)) == record
+  expect json.try_decode<ClientRecord<Text>>(json.encode(record)) == record
+}
+
+test "the first client records still mean what they did" {
+  var client = SavingClient<Text>.new(session, Random.bytes(16))
+  for hex in [kept_run_hex, kept_start_hex, start_hex, finish_hex] {
+    client.apply(bytes.try_decode<ClientRecord<Text>>(from_hex(hex)) else panic("it can't be read"))
+  }
+
+  expect client.pending() == [id] and client.retry(id) == (stamp(session, 5, 5), "pay 5")
+  expect client.start("pay 6").0.sequence == 6
 }
