@@ -1,10 +1,13 @@
 // Times a million requests or sessions in each of the shapes that strain the bookkeeping.
 import random
-import runonce { Acknowledgment, Attempt, Client, Server, SessionId, Stamp }
+import runonce {
+  Acknowledgment, Attempt, Client, ClientRecord, SavingClient, Server, SessionId, Stamp,
+}
 
 const count = 1_000_000
 const lease = 60s
 const contents: [u8; 100] = [7; 100]
+const any_session = SessionId { serial: 1, token: [7; 16] }
 
 fn main() {
   now = Clock.monotonic()
@@ -13,6 +16,9 @@ fn main() {
   many_sessions(now)
   all_running_at_once(now, session_count: 1)
   all_running_at_once(now, session_count: count)
+  saved_behind_a_stuck_request()
+  rebuilding("half a million starts and their finishes", starts: count / 2, finishes: count / 2)
+  rebuilding("a million starts", starts: count, finishes: 0)
 }
 
 fn one_at_a_time(now: MonotonicTime) {
@@ -98,6 +104,50 @@ fn all_running_at_once(now: MonotonicTime, session_count: Size) {
 
   sweep(edit server, now + lease)
   if server.session_count() != 0 { panic("idle sessions were left") }
+}
+
+// Every other start is withdrawn.
+fn saved_behind_a_stuck_request() {
+  var client = SavingClient<Int>.new(any_session, Random.bytes(16))
+  client.apply(client.start(0).1)
+  timed("saved requests behind a stuck one", () => {
+    for number in 0..count {
+      (_, unsaved) = client.start(number)
+      (id, start) = client.start(number)
+      client.apply(start)
+      (_, finish) = client.finish(id) else panic("a request wasn't finished")
+      client.apply(finish)
+      client.withdraw(unsaved)
+    }
+  })
+
+  if client.snapshot().size != 2 { panic("finished requests piled up") }
+}
+
+// A start is lost before each one that's saved, so no two finished numbers make a run.
+fn rebuilding(what: Str, starts: Size, finishes: Size) {
+  var original = SavingClient<Int>.new(any_session, Random.bytes(16)), rng = random.new(1)
+  var saved = List<ClientRecord<Int>>()
+  for number in 0..starts {
+    _ = original.start(number)
+    (id, start) = original.start(number)
+    original.apply(start)
+    saved.push(start)
+    if number < finishes and original.finish(id) is some((_, finish)) { saved.push(finish) }
+  }
+
+  rng.shuffle(edit saved)
+  var client = SavingClient<Int>.new(any_session, Random.bytes(16))
+  timed("rebuilding a client from {what}, shuffled", () => {
+    for record in saved { client.apply(record) }
+    client.end_rebuild()
+  })
+
+  awaited = starts - finishes
+  if client.pending().size != awaited { panic("the wrong requests are awaited") }
+  timed("taking its snapshot", () => {
+    if client.snapshot().size > 2 * awaited + 1 { panic("the snapshot is too large") }
+  })
 }
 
 fn open(edit server: Server<Int, Int>, now: MonotonicTime) -> SessionId {
