@@ -1,7 +1,8 @@
 // Laws about many calls. This file is only here for its proofs, and users can't import it.
 import sha256
 import ./runonce {
-  Acknowledgment, Attempt, Decision, Outcome, Record, RequestId, Server, SessionId, Stamp,
+  Acknowledgment, Attempt, ClientRecord, Decision, Outcome, Record, RequestId, SavingClient, Server,
+  SessionId, Stamp,
 }
 
 // Every call that can change a server.
@@ -311,4 +312,71 @@ pub fn from_snapshot(
   claim result.has_same_sessions(original)
 
   restart(original.lease, random, original.snapshot(), now)
+}
+
+// A rebuilt client knows just what its session's records say, whatever their order, however often
+// each is repeated, and whichever other sessions' records lie among them.
+pub fn restart_client(
+  session: SessionId,
+  random: [u8; 16],
+  saved: [ClientRecord<Text>],
+) -> SavingClient<Text> {
+  claim result.session == session and is_client_of(result, saved)
+
+  var client = SavingClient<Text>.new(session, random)
+  for at, record in saved {
+    invariant client.session == session and is_client_of(client, saved[..at])
+
+    client.apply(record) catch _ { continue }
+  }
+
+  client
+}
+
+pub spec fn is_client_of(client: SavingClient<Text>, saved: [ClientRecord<Text>]) -> Bool {
+  (every id: RequestId {
+    if id.session == client.session {
+      client.is_closed(id) == is_finished_in(saved, id)
+        and (client.request(id) is not none)
+          == (is_started_in(saved, id) and not is_finished_in(saved, id))
+        and (client.request(id) is none
+          or any record in saved { record.request(id) == client.request(id) })
+    }
+  })
+    and (every id: RequestId { not client.is_starting(id) and not client.is_finishing(id) })
+    and client.last_number() == client.highest_number()
+    and (every record in saved {
+      record.session != client.session or record.highest() <= client.highest_number()
+    })
+    and (client.highest_number() == 0 or any record in saved {
+      record.session == client.session and record.highest() == client.highest_number()
+    })
+}
+
+pub spec fn is_started_in(saved: [ClientRecord<Text>], id: RequestId) -> Bool {
+  any record in saved { record.request(id) is not none }
+}
+
+pub spec fn is_finished_in(saved: [ClientRecord<Text>], id: RequestId) -> Bool {
+  any record in saved { record.finishes(id) }
+}
+
+// A snapshot rebuilds a client that awaits the same requests, with the same contents, and goes on
+// from the highest number applied. It remembers each closed number up to that, so an old start
+// changes nothing, and it closes no other, so a start that wasn't applied yet still counts.
+pub fn client_from_snapshot(original: SavingClient<Text>, random: [u8; 16]) -> SavingClient<Text> {
+  claim every id: RequestId { result.request(id) == original.request(id) }
+  claim result.last_number() == original.highest_number()
+  claim every id: RequestId {
+    result.is_closed(id) == (original.is_closed(id) and id.sequence <= original.highest_number())
+  }
+
+  claim every id: RequestId {
+    if original.is_starting(id) { not result.is_closed(id) }
+  }
+
+  saved = original.snapshot()
+  spec last = RequestId { session: original.session, sequence: max(1, original.highest_number()) }
+  prove original.highest_number() == 0 or is_started_in(saved, last) or is_finished_in(saved, last)
+  restart_client(original.session, random, saved)
 }
