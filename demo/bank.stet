@@ -14,7 +14,7 @@ data Entry is Bytes { balance: Int, record: Record<Int> }
 pub type Bank {
   log: wal.BlockingLog,
   server: Server<Int, Connection>,
-  balance: Int,
+  pub readonly balance: Int,
 
   // An attempt whose save failed, but whose entry may be on disk until the log is repaired.
   uncertain: Attempt? = none,

@@ -1,0 +1,71 @@
+import sim
+import system { FakeDisk, FakeLog }
+import tasks
+import server/scenarios { CommandResult, run_command }
+
+const all_paid = "Paid 100, and the bank's balance is 100\n"
+
+test "running the payer again pays nothing more" with scenarios {
+  scenarios.run(main, autostart: false, () => {
+    first = run_command("data")  // This one also logs that it made each log.
+    expect first.exit_code == 0 and first.stdout == all_paid
+    expect run_command("data") == CommandResult { stdout: all_paid }
+  })
+}
+
+test "each deposit is made once, through kills, power cuts and a failing disk" with scenarios {
+  set_time_limit(120s)
+  scenarios.run(main, autostart: false, () => {
+    simulate(() => {
+      for _ in 0..2 {
+        outcome = run_command("data")
+        if outcome.exit_code == 0 { expect outcome.stdout == all_paid }
+      }
+    })
+
+    last = run_command("data")
+    expect last.exit_code == 0 and last.stdout == all_paid
+  })
+}
+
+test "each deposit is made once, through crashes while the payer takes snapshots"
+    with Fs, Disk, FileInfo, FileControl = FakeDisk.new(), Log = FakeLog.new() {
+  set_time_limit(120s)
+  simulate(() => sim.with_crashes(() => {
+    var branch = Bank.open("bank") catch _ { return }
+    var payer = Payer.open("payer", edit branch) catch _ { return }
+    payer.log.set_checkpoint_size(1)
+    payer.pay_all(edit branch) catch _ {}
+  }))
+
+  Disk.restart(Sim.below(9))
+  var branch = Bank.open("bank")
+  var payer = Payer.open("payer", edit branch)
+  payer.pay_all(edit branch)
+  expect branch.balance == 100 and payer.progress == Progress { started: 4, paid: 100 }
+  expect payer.client.pending().is_empty()
+}
+
+test "a deposit whose answer was lost is replayed, or left to check if its session expired"
+    with Fs, Disk, FileInfo, FileControl = FakeDisk.new(), Log = FakeLog.new() {
+  var branch = Bank.open("bank")
+  var before = Payer.open("payer", edit branch)
+  (id, record) = before.client.start(Deposit { amount: 5 })
+  before.commit(Progress { started: 1, paid: 0 }, record)
+  (stamp, deposit) = before.client.retry(id) else panic("it isn't awaited")
+  expect branch.receive(connection, stamp, deposit) == [(connection, :balance(5))]
+  wal.ended(before.log)
+
+  has_expired = each(false, true)
+  if has_expired { _ = tasks.sleep(10m) }
+  branch.tidy()
+
+  var after = Payer.open("payer", edit branch)
+  if has_expired {
+    expect after.pay_all(edit branch) fails error.Error { status: 409, .. }
+    expect branch.balance == 5 and after.client.pending() == [id]
+  } else {
+    after.pay_all(edit branch)
+    expect branch.balance == 100 and after.progress.paid == 100
+  }
+}
