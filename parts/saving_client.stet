@@ -167,11 +167,7 @@ pub fn SavingClient.apply(edit self, take record: ClientRecord<Request>) fails O
     }
   }
 
-  // What has been applied can't be withdrawn, and nothing becomes withdrawable again.
-  claim not @can_withdraw(old record)
-  claim every other: ClientRecord<Request> {
-    if @can_withdraw(other) { (old self).can_withdraw(other) }
-  }
+  claim not @can_withdraw(old record) and @keeps_the_rest_withdrawable(old self)
 
   if record.session != @session { fail OtherSession { session: record.session } }
   highest = match take record.change {
@@ -213,10 +209,7 @@ pub fn SavingClient.withdraw(edit self, record: ClientRecord<Request>) {
       and @is_finishing(id) == ((old self).is_finishing(id) and not is_its_finish)
   }
 
-  claim not @can_withdraw(record) and every other: ClientRecord<Request> {
-    if @can_withdraw(other) { (old self).can_withdraw(other) }
-  }
-
+  claim not @can_withdraw(record) and @keeps_the_rest_withdrawable(old self)
   claim @last_number() == (old self).last_number()
 
   origin = record.origin else return
@@ -397,6 +390,17 @@ pub spec fn SavingClient.can_withdraw(self, record: ClientRecord<Request>) -> Bo
       :finished(span) =>
         span.first == span.last and @finishing.value_of(span.first) == origin.number
     }
+}
+
+// Whether a record can be withdrawn just if it could before, and its change is still under way.
+pub spec fn SavingClient.keeps_the_rest_withdrawable(self, before: SavingClient<Request>) -> Bool {
+  every record: ClientRecord<Request> {
+    @can_withdraw(record)
+      == (before.can_withdraw(record) and match record.change {
+        :started(sequence, _) => @is_starting(RequestId { session: @session, sequence })
+        :finished(span) => @is_finishing(RequestId { session: @session, sequence: span.first })
+      })
+  }
 }
 
 // Whether a record is new and can be withdrawn, while it's as it was for each earlier one.
