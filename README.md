@@ -1,5 +1,5 @@
 # runonce
-A client that hears no answer will ask again, even when the first attempt worked. This Stet package is the bookkeeping that makes that safe. A `Client` stamps each request with its session, a sequence number and the lowest number that it still awaits. A `Server` reads the stamp, and decides whether to execute, wait, replay or refuse.
+A client that hears no answer will ask again, even when the first attempt worked. This Stet package is the bookkeeping that makes that safe. A `Client` stamps each request with its session, a sequence number and the lowest number that it still awaits. A `Server` reads the stamp, and decides whether to execute, wait, replay or refuse. A `SavingClient` is a client that survives its own restart.
 
 It does no input or output. You send the messages, save its records alongside your own changes, and pass in the time. `Stamp`, `Record` and the other types that you send or save can be written as bytes or JSON.
 
@@ -54,6 +54,63 @@ It prints `to 1: paid`, and then `to 1, replayed: paid`.
 
     stet build demo/main.stet -o tmp/demo && tmp/demo tmp/bank
 
+## A client that survives a restart
+A `Client` forgets its requests when it crashes. A `SavingClient` gives you a record for each start and each finish, which you save and then apply, as you do the server's.
+
+```stet
+import bytes
+import local/runonce { ClientRecord, SavingClient, Server }
+
+fn main() {
+  var server = Server<Text, Int>.new(lease: 10m, random: Random.bytes(16))
+  (session, opened) = server.open_session(Random.bytes(16))
+  _ = server.apply(opened, Clock.monotonic())  // The server saves its records as above.
+
+  var disk = List<List<u8>>()  // This stands for the client's own database or log.
+  var client = SavingClient<Text>.new(session, random: Random.bytes(16))
+
+  (_, start) = client.start("pay 5")
+  disk.push(bytes.encode(start))  // Save this in the same transaction as your order.
+  client.apply(start)  // If it certainly wasn't saved, call `client.withdraw(start)` instead.
+
+  for is_answer_lost in [true, false, false] {
+    Console.print("{client.pending().size} pending")
+    for id in client.pending() {
+      (stamp, request) = client.retry(id) else continue
+      reply = match server.begin(stamp, request, 1, Clock.monotonic()) {
+        :execute(attempt) => {
+          Console.print("the server runs {request}")
+          _ = server.apply(attempt.record<Text>("paid"), Clock.monotonic())
+          "paid"
+        }
+        :replay(saved) => saved
+        :wait => continue
+        :refuse(why) => fail why  // It may have run, so find out before you finish it.
+      }
+
+      if is_answer_lost { continue }
+      (_, finish) = client.finish(id) else continue  // A second answer gets none.
+      disk.push(bytes.encode(finish))  // Save this in the same transaction as your receipt.
+      client.apply(finish)  // Or withdraw it, and then a later answer can finish it.
+      Console.print("{request}: {reply}")
+    }
+
+    // The client crashes, and rebuilds itself.
+    client = SavingClient.new(session, random: Random.bytes(16))
+    for saved in disk {
+      client.apply(bytes.try_decode<ClientRecord<Text>>(saved) else panic("a record is damaged"))
+    }
+
+    client.end_rebuild()
+  }
+}
+```
+It prints `1 pending`, `the server runs pay 5`, `1 pending`, `pay 5: paid` and `0 pending`.
+
+[demo/payer.stet](demo/payer.stet) makes a fixed list of deposits at the bank, with a real log and snapshots. Kill it at any moment and run it again, and it ends with 100 paid:
+
+    stet build demo/payer.stet -o tmp/payer && tmp/payer tmp/payments
+
 ## The calls
 | `Client<Request>` | What it does |
 |-|-|
@@ -62,6 +119,18 @@ It prints `to 1: paid`, and then `to 1, replayed: paid`.
 | `finish(id)` | Stops awaiting a request, and returns it. A second answer gets none. |
 | `acknowledgment()` | Returns what to send to `keep_alive` while there are no requests. |
 | `awaits(id)`, `pending()` | Say which requests are still awaited. |
+
+| `SavingClient<Request>` | What it does |
+|-|-|
+| `SavingClient.new(session, random)` | Makes an empty client, which knows its own records by those 16 random bytes. |
+| `start(request)` | Numbers a request, and returns its id and a record. It's awaited once that's applied. |
+| `retry(id)` | Returns the stamp and the request to send, the first time too. |
+| `finish(id)` | Returns an awaited request and a record. It's awaited until that's applied, but a second answer gets none. |
+| `apply(record)` | Takes in a saved record. It fails with `OtherSession`, and changes nothing, unless `record.session` is its own. |
+| `withdraw(record)` | Takes back a start or a finish that wasn't saved. It changes nothing if the record has been applied or withdrawn, or another client made it. |
+| `snapshot()` | Returns records that can replace all those applied so far. |
+| `end_rebuild()` | Says that every saved record has been applied, so that snapshots can forget the starts that were never saved. The first `start` does this too. |
+| `acknowledgment()`, `awaits(id)`, `pending()` | Work as a `Client`'s do. |
 
 | `Server<Reply, Waiter>` | What it does |
 |-|-|
@@ -81,13 +150,15 @@ It prints `to 1: paid`, and then `to 1, replayed: paid`.
 - **Save a request's record and its changes in one transaction.** An effect outside it, such as an email, can happen again after a crash.
 - **Save, then apply, then answer.** That goes for every record. After a crash, one that you can read back may still not be on disk, so make sure that it is before you answer from it.
 - **End every attempt,** by applying its record or by `abandon`, even if your handler fails or panics. Otherwise its duplicates are parked, and its session is kept, until a restart. `running_requests` shows such an attempt.
-- **Abandon only if nothing was saved.** If a save timed out, find out how it ended, or restart once it can no longer land.
-- **After a restart, apply every saved record before you serve.** Their order doesn't matter, and nor do repeats.
-- **Run one Server for each set of records, and one Client for each session.** Tasks can share either through a `shared port`. A client that restarts opens a new session.
-- **Give each Server fresh random bytes.** Two that share them can take each other's attempts for their own.
+- **End every start and finish of a `SavingClient`,** by applying its record or by `withdraw`. Until then it holds back the acknowledgment, so the server keeps every later result.
+- **Abandon or withdraw only if nothing was saved.** If a save timed out, find out how it ended, or restart once it can no longer land.
+- **After a restart, apply every saved record before you serve, start or send.** Their order doesn't matter, and nor do repeats.
+- **Run one Server for each set of records, and one client for each session.** Tasks can share either through a `shared port`. A `Client` that restarts opens a new session. A `SavingClient` keeps its own, so save its id, and see that a replaced client's saves can't land later.
+- **Keep any record that's saved but not yet applied** when you replace the others with a snapshot.
+- **Give each Server and SavingClient fresh random bytes.** Two that share them can take each other's attempts or records for their own.
 - **If you replace a Server while your program runs, first make sure that none of its attempts can still save.** A saved result counts wherever it's applied, whichever Server cleared it.
 - **Use an id as the waiter, and not the connection itself.** `begin` drops the waiter unless it returns `:wait`.
-- **Treat `:expired` and `:unknown_session` as "outcome unknown".** The request may have run, so check before you send it again in a new session.
+- **Treat `:expired` and `:unknown_session` as "outcome unknown".** The request may have run, so check before you send it again in a new session. A session can expire while its client is down.
 
 ## What's proved
 - **Once only.** A request whose result has been saved and applied is never cleared again, whatever calls follow. That also holds after a restart from any list of records that includes its own. A running request isn't cleared again unless its own attempt is abandoned.
@@ -102,25 +173,32 @@ It prints `to 1: paid`, and then `to 1, replayed: paid`.
 - **Sessions.** A new session's token is the 16 bytes that you gave. Its serial hasn't been handed out since the restart, and belongs to no open or expired session.
 - **Refusals.** The reason that a refusal gives is true. `:expired` goes by the session's serial alone, since an expired session's token is forgotten.
 - **Snapshots.** A snapshot rebuilds a server with the same results, the same acknowledged requests, and the same open and expired sessions.
-- **Clients.** A client never uses a number twice, retries just the request that it started, and never acknowledges one that it still awaits.
+- **Clients.** A `Client` never uses a number twice, retries just the request that it started, and never acknowledges one that it still awaits.
+- **Saving clients, through crashes.** Whatever is started, finished, saved, applied or withdrawn, and wherever it crashes, a `SavingClient` never stamps two requests with one number, nor one that it has acknowledged. A saved start is unacknowledged until its finish is saved, and once it's applied it's awaited with the same contents. After that finish is applied, or a restart, it's never awaited again.
+- **Their calls.** Only `apply` changes what's awaited. The lowest awaited number is the least of the awaited requests, the starts that are neither applied nor withdrawn, and one more than the highest number applied. `finish` returns a request exactly when it's awaited and has no finish under way. `withdraw` takes back just the client's own record that's neither applied nor withdrawn, and otherwise changes nothing. Another session's record is refused, and changes nothing.
+- **Rebuilding them.** From records in any order and with repeats, a client awaits just the requests with a start and no finish, with their contents, and goes on from the highest number. Its snapshot rebuilds the same requests, and goes on from the highest number applied. It keeps finished requests finished, and leaves room for a start that isn't applied yet.
 
 The laws about several calls are in proved.stet.
 
 ### Where the proofs stop
 - They cover calls that return, and are checked for the types used here, such as `Server<Text, Int>`.
 - They take "Your part" for granted, and neither the compiler nor the package checks it. A restart is proved for the records that it's given, and not that your storage gives them all back. If you save two results for one request, by abandoning an attempt that was saved, a retry may get either.
-- "Other contents" means contents with a different SHA-256, and a token is only as hard to guess as your random bytes. Two Servers are only told apart by theirs.
+- "Other contents" means contents with a different SHA-256, and a token is only as hard to guess as your random bytes. Two Servers, or two saving clients, are only told apart by theirs.
+- A saving client's crashes are proved for a log that keeps every record, and a snapshot is proved by itself. Runs that mix the two are only tested.
 - A crash forgets running and abandoned attempts, and their waiters. NOTES.md says what follows from that.
 
 ## What's only tested
-- The byte and JSON formats: that values read back, and that the first release's samples are still read and written the same way. `stet check` also compares the byte formats with saved/, which covers `Record` through the demo's `Entry`.
+- The byte and JSON formats: that values read back, and that each form's first samples are still read and written the same way. `stet check` also compares the byte formats with saved/, which covers `Record` and `ClientRecord` through the demos' entries.
 - That old records left beside a snapshot change nothing, and that a run of expired sessions takes one record.
+- That a saving client's snapshot has at most two records for each awaited request, one for each start under way, and one more, once its rebuild has ended. Its memory holds the same runs of numbers. Before that, each gap left by a start that was never saved costs one more.
 - `session_count`, `result_count`, the order of `pending`, the words of a refusal, and that `keep_alive` returns no record when nothing is new.
-- That a `Client`, a `Server` or an `Attempt` can't be copied, nor an `Attempt` forged. test/misuse.sh checks that the compiler refuses those.
-- The demo, through failed writes, a full disk, crashes and power cuts: that a deposit counts once, stays once it's confirmed, and is answered when the disk works again, and that no attempt is then left running.
+- That a `Client`, a `SavingClient`, a `Server` or an `Attempt` can't be copied, nor an `Attempt` forged. test/misuse.sh checks that the compiler refuses those.
+- The bank demo, through failed writes, a full disk, crashes and power cuts: that a deposit counts once, stays once it's confirmed, and is answered when the disk works again, and that no attempt is then left running.
+- The payer demo, through kills, power cuts and failed writes: that each deposit is made once. If its session has expired, it stops and names the deposit to check.
+- That the two examples above print what they say. test/readme.sh runs them.
 
-The tests also compare both sides with plain models, and simulate racing clients, lost messages, failed saves, crashes and handlers that outlive their Server.
+The tests also compare the server and both clients with plain models, and simulate racing clients, tasks that share a saving client, lost messages, failed saves, crashes and handlers that outlive their Server.
 
-It's checked at run time that a lease is positive, that a Server and a session each get 16 random bytes, that a stamp doesn't acknowledge its own request, and that counters don't overflow.
+It's checked at run time that a lease is positive, that a Server, a saving client and a session each get 16 random bytes, that a stamp doesn't acknowledge its own request, and that counters don't overflow.
 
-test/scale.stet runs a million requests and a million sessions, and a million requests that all run at once. When it was measured, a 100-byte request took about 0.2 µs for both sides together, and about 1 µs with a million results awaited. Listing a million running requests took about 0.1 s, and they add nothing to a search for lapsed sessions.
+test/scale.stet runs a million requests and a million sessions, and a million requests that all run at once. When it was measured, a 100-byte request took about 0.2 µs for both sides together, and about 1 µs with a million results awaited. Listing a million running requests took about 0.1 s, and they add nothing to a search for lapsed sessions. Rebuilding a saving client from a million shuffled records took about 0.5 s.
