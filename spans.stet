@@ -76,7 +76,6 @@ pub fn SpanSet.spans_up_to(self, limit: Int) -> List<Span> {
   runs = @spans()
   var kept = List<Span>()
   for at, run in runs {
-    invariant every span in kept { span.last <= limit }
     invariant every number: Int {
       (number <= limit and any span in runs[..at] { span.covers(number) })
         == any span in kept { span.covers(number) }
