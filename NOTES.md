@@ -1,7 +1,8 @@
 # Notes
 
 ## Open questions about the spec
-None.
+- Should a copy of a running or saved request be refused if its stamp is too far ahead? That happens when an early copy arrives late, or a server restarts with a smaller window. The window's ticket refuses whatever is too far ahead, but rules 1 and 2, which it doesn't name, say that such a copy replays or waits. The rules are kept, since that runs nothing and keeps no more results.
+- A program that gives no window should build as it did before, but one that matches every `Refusal` with no `else` needs an arm for `:too_far_ahead`. Is that acceptable? It comes with any new reason.
 
 ## Rules that must always hold
 1. Once my request's result has been saved, it's never cleared to run again, even after a crash. A retry gets that same result.
@@ -19,6 +20,8 @@ None.
 13. Once a request's start is saved, it stays awaited and unacknowledged, with the same contents, until its finish is saved. It's never awaited again after that.
 14. Once I've finished a request, finishing it again returns nothing, unless I withdraw that very finish or restart without having saved it.
 15. Neither my saving client's memory nor its snapshot grows with the number of finished requests, even behind a stuck one.
+16. A request that's too far ahead is never cleared to run.
+17. Refusing a request as too far ahead changes nothing but its session's lease.
 
 ## Other rules
 - There's one write for each request, so contents that are lost in a crash aren't remembered, and that number may then run with other contents.
@@ -30,6 +33,8 @@ None.
 - A running request parks its duplicates even after it's acknowledged or its session expires. They're handed back when it ends, and its result isn't kept.
 - A client that gives up on a request acknowledges it. A copy that's still on its way may run, once, until that acknowledgment is applied.
 - An abandoned request's contents are remembered until it's acknowledged, its session expires or the server restarts, and no longer.
+- An abandoned request's retry has to be inside the window, like a new request. If it isn't, the abandoned contents are still remembered.
+- A saved record counts whatever the window is. So after a restart with a smaller one, a session may keep more results than that until they're acknowledged.
 - An attempt has no time limit.
 - The list of running requests includes those that are acknowledged or whose session has expired. Its order doesn't go by the times that were given.
 - A session whose opening was never saved may cost a record in each later snapshot.
