@@ -5,6 +5,7 @@ part of runonce
 // such as a connection's id. A Server is unique because a copy would clear the same requests again.
 pub unique type Server<Reply: Owned + Copy, Waiter: Owned> {
   pub readonly lease: Duration,
+  pub readonly window: Int?,
   token: Token,  // Tells this Server's attempts from those of one with the same records and calls.
   last_attempt: Int where it >= 0,
   last_serial: Int where it >= 0,
@@ -63,6 +64,9 @@ pub unique type Server<Reply: Owned + Copy, Waiter: Owned> {
     }
   }
 
+  // A server keeps the window that it was made with.
+  claim every method { @window == old @window }
+
   // No attempt's number is freed for another.
   claim every method { @token == old @token and @last_attempt >= old @last_attempt }
 
@@ -92,7 +96,12 @@ pub unique type Decision<Reply: Owned> =
   | refuse(Refusal)
 
 // A refusal doesn't say whether an earlier attempt took effect.
-pub type Refusal = different_contents | acknowledged | expired | unknown_session
+pub type Refusal =
+  | different_contents
+  | acknowledged
+  | expired
+  | unknown_session
+  | too_far_ahead  // Keep the request, and retry it once earlier ones have finished.
 
 pub Refusal is Bytes, Json
 
@@ -103,6 +112,7 @@ Refusal is Shown {
       :acknowledged => "the request was already acknowledged"
       :expired => "the session has expired"
       :unknown_session => "the session is unknown"
+      :too_far_ahead => "the request is too far ahead of the oldest one awaited"
     }
   }
 }
@@ -129,9 +139,13 @@ pub fn Attempt.record<Reply: Owned>(self, take reply: Reply) -> Record<Reply> {
 // A session may expire once nothing has been heard of it for `lease`. Each Server needs 16 fresh
 // random bytes, such as `Random.bytes(16)`, by which it knows its own attempts. After a restart,
 // `apply` every saved record before you call anything else.
-pub fn Server.new(lease: Duration, random: [u8]) -> Server<Reply, Waiter> {
+//
+// With a `window`, a request isn't cleared while its number is that many or more above its stamp's
+// `lowest_awaited`. No record holds the window, so give it to each Server that you make.
+pub fn Server.new(lease: Duration, random: [u8], window: Int? = none) -> Server<Reply, Waiter> {
   require lease > 0s, random.size == 16
-  claim result.lease == lease
+  require if window is some(size) { size >= 1 }
+  claim result.lease == lease and result.window == window
   claim every at in 0..16 { result.identity()[at] == random[at] }
   claim every id: SessionId { not result.is_open(id) }
   claim every serial: Int { not result.has_expired(serial) }
@@ -143,6 +157,7 @@ pub fn Server.new(lease: Duration, random: [u8]) -> Server<Reply, Waiter> {
 
   Server {
     lease,
+    window,
     token: token_of(random),
     last_attempt: 0,
     last_serial: 0,
@@ -190,7 +205,8 @@ pub fn Server.begin(
     == (running_with is none
       and (old self).is_open(stamp.id.session)
       and not (old self).is_settled(stamp.id)
-      and ((old self).abandoned_digest(stamp.id) else given) == given)
+      and ((old self).abandoned_digest(stamp.id) else given) == given
+      and not stamp.is_too_far_ahead(@window))
   claim (result is :wait) == (running_with == given)
   claim (result is :replay(_)) == ((old self).outcome(stamp.id)?.digest == given)
   claim if result is :replay(reply) { identical(some(reply), (old self).outcome(stamp.id)?.reply) }
@@ -233,6 +249,7 @@ pub fn Server.begin(
       :expired => @has_expired(stamp.id.session.serial)
       :unknown_session =>
         not @is_open(stamp.id.session) and not @has_expired(stamp.id.session.serial)
+      :too_far_ahead => stamp.is_too_far_ahead(@window)
     }
   }
 
@@ -261,6 +278,11 @@ pub fn Server.begin(
 
   if session.abandoned.get(id.sequence) is some(earlier) and earlier != digest {
     return :refuse(:different_contents)
+  }
+
+  // This comes last, so that any copy of a running or saved request still waits or replays.
+  if @window is some(window) and id.sequence - stamp.lowest_awaited >= window {
+    return :refuse(:too_far_ahead)
   }
 
   session.running_count += 1

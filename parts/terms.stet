@@ -139,6 +139,11 @@ pub spec fn Server.has_same_attempt(self, before: Server<Reply, Waiter>, id: Req
     and identical(@parked(id), before.parked(id))
 }
 
+// A window holds that many numbers, of which the first is the stamp's lowest awaited.
+pub spec fn Stamp.is_too_far_ahead(self, window: Int?) -> Bool {
+  window is some(size) and @id.sequence >= @lowest_awaited + size
+}
+
 // Whether a record shows that a session was opened.
 pub spec fn Record.opens(self, session: SessionId) -> Bool {
   match self {

@@ -88,6 +88,7 @@ test "each message keeps its form" {
   expect_forms(Refusal.acknowledged, "c0eed4", `"acknowledged"`)
   expect_forms(Refusal.expired, "c0bc85", `"expired"`)
   expect_forms(Refusal.unknown_session, "c0f18a", `"unknown_session"`)
+  expect_forms(Refusal.too_far_ahead, "c0f820", `"too_far_ahead"`)
 }
 
 test "the first release's records still mean what they did" {

@@ -7,7 +7,9 @@ pub const lease = 100s
 // A server, and the records that it has saved, which are all that survives a crash.
 pub type Host { pub server: Server<Text, Int>, pub disk: List<List<u8>> = [] }
 
-pub fn Host.new() -> Host { Host { server: Server.new(lease, Random.bytes(16)) } }
+pub fn Host.new(window: Int? = none) -> Host {
+  Host { server: Server.new(lease, Random.bytes(16), window) }
+}
 
 pub fn Host.save(edit self, record: Record<Text>) { @disk.push(bytes.encode(record)) }
 
@@ -16,8 +18,10 @@ pub fn Host.commit(edit self, record: Record<Text>) -> List<Int> {
   @server.apply(record, Clock.monotonic())
 }
 
-pub fn Host.crash(edit self) {
-  @server = Server.new(lease, Random.bytes(16))
+pub fn Host.crash(edit self) { @restart_with(@server.window) }
+
+pub fn Host.restart_with(edit self, window: Int?) {
+  @server = Server.new(lease, Random.bytes(16), window)
   for saved in @disk {
     record = bytes.try_decode<Record<Text>>(saved) else panic("a record didn't read back")
     _ = @server.apply(record, Clock.monotonic())

@@ -101,6 +101,7 @@ test "each refusal says why in words" {
     "the request was already acknowledged",
     "the session has expired",
     "the session is unknown",
+    "the request is too far ahead of the oldest one awaited",
   ]
 }
 
