@@ -50,6 +50,9 @@ fn TicketOffice.sell(edit self, take attempt: Attempt, caller: Int, ending: Endi
       @sold.push(attempt.stamp.id)
       waiters = @host.commit(attempt.record(reply))
       for waiter in waiters + [caller] { @answers[waiter] = reply }
+      if @host.server.window is some(window) {
+        expect @host.server.result_count(attempt.stamp.id.session) <= window
+      }
     }
     :not_saved => _ = @host.abandon(attempt)
     :crash_before_save => @crash()
@@ -110,6 +113,36 @@ test "each request buys one ticket, and every answer names that ticket"
     with Office = TicketOffice { host: Host.new() } {
   sessions = List.filled_by(3, _ => Office.open())
   heard = simulate(() => tasks.map(sessions, session => buy(session)))
+  sold = Office.sales()
+  expect sold.size == 6 and Set.of(sold).size == 6
+  for answers in heard {
+    for (id, reply) in answers { expect sold.find(id) is some(at) and reply == "ticket {at}" }
+  }
+}
+
+// Asks for three tickets at once, twice over, and returns every ticket that it heard of.
+fn buy_at_once(session: SessionId) -> List<(RequestId, Text)> {
+  var client = Client<Text>.new(session), heard = List<(RequestId, Text)>()
+  for _ in 0..3 { _ = client.start("one ticket") }
+  while not client.pending().is_empty() {
+    requests = client.pending().filter_map(id => client.retry(id))
+    answers =
+      tasks.map(requests + requests, ((stamp, contents)) => (stamp.id, send(stamp, contents, 0ms)))
+    for (id, answer) in answers {
+      reply = answer else continue
+      if reply == "too_far_ahead" { continue }
+      heard.push((id, reply))
+      _ = client.finish(id)
+    }
+  }
+
+  heard
+}
+
+test "clients that outrun the window still buy one ticket with each request"
+    with Office = TicketOffice { host: Host.new(window: 2) } {
+  sessions = List.filled_by(2, _ => Office.open())
+  heard = simulate(() => tasks.map(sessions, session => buy_at_once(session)))
   sold = Office.sales()
   expect sold.size == 6 and Set.of(sold).size == 6
   for answers in heard {

@@ -1,6 +1,6 @@
 // Runs a server beside a model that's written from the spec, with plain lists and no records.
 import random
-import runonce { Acknowledgment, Attempt, Record, RequestId, RunningRequest, SessionId }
+import runonce { Acknowledgment, Attempt, Record, RequestId, RunningRequest, SessionId, Stamp }
 import ./helpers { Host, lease, pass, stamp }
 
 type State = running(List<Int>) | abandoned | saved(Text)
@@ -8,6 +8,7 @@ data ModelRequest { id: RequestId, contents: Text, state: State }
 data ModelSession { id: SessionId, idle: Duration = 0s, lowest: Int = 1, is_expired: Bool = false }
 
 data Model {
+  window: Int?,
   sessions: List<ModelSession> = [],
   requests: List<ModelRequest> = [],
   cleared: List<(RequestId, MonotonicTime)> = [],  // Each request's latest attempt, oldest first.
@@ -23,7 +24,9 @@ fn Model.hear(edit self, id: SessionId, lowest: Int) {
   session.lowest = max(session.lowest, lowest)
 }
 
-fn Model.ask(edit self, id: RequestId, contents: Str, waiter: Int) -> Text {
+fn Model.ask(edit self, sent: Stamp, contents: Str, waiter: Int) -> Text {
+  id = sent.id
+  is_too_far = @window is some(window) and id.sequence - sent.lowest_awaited >= window
   @hear(id.session, 1)
   if not @requests.any(request => request.id == id and request.state is :running(_)) {
     if @session(id.session).is_expired { return "refuse expired" }
@@ -31,6 +34,7 @@ fn Model.ask(edit self, id: RequestId, contents: Str, waiter: Int) -> Text {
   }
 
   edit known = @requests.first_where(request => request.id == id) else {
+    if is_too_far { return "refuse too_far_ahead" }
     @requests.push(ModelRequest { id, contents, state: :running([]) })
     return "execute"
   }
@@ -42,6 +46,7 @@ fn Model.ask(edit self, id: RequestId, contents: Str, waiter: Int) -> Text {
       known.state = :running(waiters + [waiter])
       "wait"
     }
+    :abandoned if is_too_far => "refuse too_far_ahead"
     :abandoned => {
       known.state = :running([])
       "execute"
@@ -90,7 +95,7 @@ unique type Handler { attempt: Attempt, contents: Text }
 type World {
   rng: random.Rng,
   host: Host,
-  model: Model = Model {},
+  model: Model,
   running: List<Handler> = [],
 
   // These still hold an attempt, though it has ended or its Server has been replaced.
@@ -112,7 +117,7 @@ fn World.send(edit self) {
   lowest_awaited = if @rng.below(3) == 0 { 1 + @rng.below(sequence) } else { 1 }
   request = stamp(@pick_session(), sequence, lowest_awaited)
   contents = if @rng.below(5) == 0 { "odd" } else { "usual" }
-  expected = @model.ask(request.id, contents, @step)
+  expected = @model.ask(request, contents, @step)
   if expected == "execute" {
     @model.note_cleared(request.id)
     @running.push(Handler { attempt: @host.start(request, contents), contents })
@@ -214,11 +219,12 @@ fn World.expect_nothing_extra(self) {
         and request.id.sequence >= session.lowest
     )
     expect @host.server.result_count(session.id) == if session.is_expired { 0 } else { awaited }
+    if @model.window is some(window) { expect @host.server.result_count(session.id) <= window }
   }
 }
 
-test "a server agrees with the model, through crashes and snapshots" (seed: Int) {
-  var world = World { rng: random.new(seed), host: Host.new() }
+fn expect_agreement(seed: Int, window: Int?) {
+  var world = World { rng: random.new(seed), host: Host.new(window), model: Model { window } }
   world.open()
   for step in 0..300 {
     world.step = step
@@ -237,4 +243,12 @@ test "a server agrees with the model, through crashes and snapshots" (seed: Int)
     world.expect_nothing_extra()
     expect world.host.server.running_requests() == world.model.running_requests()
   }
+}
+
+test "a server agrees with the model, through crashes and snapshots" (seed: Int) {
+  expect_agreement(seed, window: none)
+}
+
+test "a server with a window agrees with the model, and keeps no more results" (seed: Int) {
+  expect_agreement(seed, window: 1 + seed.floor_mod(3))
 }
