@@ -13,6 +13,8 @@ fn main() {
   now = Clock.monotonic()
   one_at_a_time(now)
   all_awaited_at_once(now)
+  behind_a_stuck_request(now, window: 3)
+  behind_a_stuck_request(now, window: count)
   many_sessions(now)
   all_running_at_once(now, session_count: 1)
   all_running_at_once(now, session_count: count)
@@ -55,6 +57,32 @@ fn all_awaited_at_once(now: MonotonicTime) {
   })
 
   if server.result_count(client.session) != 0 { panic("results were left") }
+}
+
+fn behind_a_stuck_request(now: MonotonicTime, window: Int) {
+  var server = Server<Int, Int>.new(lease, Random.bytes(16), window)
+  var client = Client<Int>.new(open(edit server, now))
+  _ = client.start(0)
+  timed("requests behind a stuck one, with a window of {window}", () => {
+    for number in 1..count {
+      stamp = client.start(number)
+      if server.begin(stamp, contents, 0, now) is :execute(attempt) {
+        _ = server.apply(attempt.record(0), now)
+        _ = client.finish(stamp.id)
+      }
+    }
+  })
+
+  if server.result_count(client.session) != window - 1 { panic("the wrong results were kept") }
+  timed("retrying those that are left", () => {
+    for id in client.pending() {
+      (stamp, _) = client.retry(id) else panic("a pending request isn't awaited")
+      run(edit server, stamp, now)
+      _ = client.finish(id)
+    }
+  })
+
+  if server.result_count(client.session) > window { panic("results piled up") }
 }
 
 fn many_sessions(now: MonotonicTime) {
