@@ -20,23 +20,25 @@ spec fn Call.abandons(self, server: Server<Text, Int>, id: RequestId) -> Bool {
   self is :abandon(attempt, _) and attempt.stamp.id == id and server.is_running(attempt)
 }
 
-// A restarted server knows just what its records say, whatever their order, and however often each
-// is repeated.
+// A restarted server knows just what its records say, whatever their order, however often each is
+// repeated, and whatever its window.
 pub fn restart(
   lease: Duration,
   random: [u8; 16],
+  window: Int?,
   saved: [Record<Text>],
   now: MonotonicTime,
 ) -> Server<Text, Int> {
   require lease > 0s
-  claim is_rebuilt_from(result, saved)
+  require if window is some(size) { size >= 1 }
+  claim is_rebuilt_from(result, saved) and result.window == window
 
   // Each session gets a whole lease.
   claim result.lease == lease and every id: SessionId {
     if result.is_open(id) { result.renewed_at(id) == now }
   }
 
-  var server = Server<Text, Int>.new(lease, random)
+  var server = Server<Text, Int>.new(lease, random, window)
   for at, record in saved {
     invariant is_rebuilt_from(server, saved[..at])
 
@@ -74,6 +76,7 @@ pub spec fn is_rebuilt_from(server: Server<Text, Int>, saved: [Record<Text>]) ->
 pub fn retry_after_restart(
   lease: Duration,
   random: [u8; 16],
+  window: Int?,
   saved: [Record<Text>],
   now: MonotonicTime,
   take calls: List<Call>,
@@ -82,6 +85,7 @@ pub fn retry_after_restart(
   later: MonotonicTime,
 ) -> Decision<Text> {
   require lease > 0s
+  require if window is some(size) { size >= 1 }
   spec id = stamp.id
   spec given = sha256.sha256(contents)
   spec is_saved = any record in saved { record.outcome(id) is not none }
@@ -96,7 +100,7 @@ pub fn retry_after_restart(
 
   claim if was_closed or (is_saved and is_closed) { result is :refuse(_) }
 
-  var server = restart(lease, random, saved, now)
+  var server = restart(lease, random, window, saved, now)
   _ = is_cleared(edit server, calls, stamp.id)
   server.begin(stamp, contents, 0, later)
 }
@@ -115,10 +119,11 @@ pub spec fn answers(
 }
 
 // A restart doesn't turn new work away: if the records leave a request's session open, and say
-// nothing of the request, it's cleared.
+// nothing of the request, it's cleared unless it's too far ahead.
 pub fn first_try_after_restart(
   lease: Duration,
   random: [u8; 16],
+  window: Int?,
   saved: [Record<Text>],
   now: MonotonicTime,
   stamp: Stamp,
@@ -126,11 +131,13 @@ pub fn first_try_after_restart(
   later: MonotonicTime,
 ) -> Decision<Text> {
   require lease > 0s
+  require if window is some(size) { size >= 1 }
   claim (result is :execute(_))
     == ((any record in saved { record.opens(stamp.id.session) })
-      and every record in saved { not record.settles(stamp.id) })
+      and (every record in saved { not record.settles(stamp.id) })
+      and not stamp.is_too_far_ahead(window))
 
-  var server = restart(lease, random, saved, now)
+  var server = restart(lease, random, window, saved, now)
   server.begin(stamp, contents, 0, later)
 }
 
@@ -139,15 +146,17 @@ pub fn first_try_after_restart(
 pub fn is_cleared_after_restart(
   lease: Duration,
   random: [u8; 16],
+  window: Int?,
   saved: [Record<Text>],
   now: MonotonicTime,
   take calls: List<Call>,
   id: RequestId,
 ) -> Bool {
   require lease > 0s
+  require if window is some(size) { size >= 1 }
   claim if any record in saved { record.settles(id) } { not result }
 
-  var server = restart(lease, random, saved, now)
+  var server = restart(lease, random, window, saved, now)
   is_cleared(edit server, calls, id)
 }
 
@@ -306,12 +315,14 @@ pub fn waiters_of(
 pub fn from_snapshot(
   original: Server<Text, Int>,
   random: [u8; 16],
+  window: Int?,
   now: MonotonicTime,
 ) -> Server<Text, Int> {
+  require if window is some(size) { size >= 1 }
   claim result.has_same_results(original)
   claim result.has_same_sessions(original)
 
-  restart(original.lease, random, original.snapshot(), now)
+  restart(original.lease, random, window, original.snapshot(), now)
 }
 
 // A rebuilt client knows just what its session's records say, whatever their order, however often

@@ -200,13 +200,14 @@ pub fn Server.begin(
 ) -> Decision<Reply> {
   spec given = sha256.sha256(contents)
   spec running_with = (old self).running_digest(stamp.id)
+  spec is_new_work = running_with is none
+    and (old self).is_open(stamp.id.session)
+    and not (old self).is_settled(stamp.id)
+    and ((old self).abandoned_digest(stamp.id) else given) == given
 
-  claim (result is :execute(_))
-    == (running_with is none
-      and (old self).is_open(stamp.id.session)
-      and not (old self).is_settled(stamp.id)
-      and ((old self).abandoned_digest(stamp.id) else given) == given
-      and not stamp.is_too_far_ahead(@window))
+  claim (result is :execute(_)) == (is_new_work and not stamp.is_too_far_ahead(@window))
+  claim (result is :refuse(:too_far_ahead)) == (is_new_work and stamp.is_too_far_ahead(@window))
+  claim if result is :refuse(:too_far_ahead) { @differs_only_in_lease(old self, stamp.id.session) }
   claim (result is :wait) == (running_with == given)
   claim (result is :replay(_)) == ((old self).outcome(stamp.id)?.digest == given)
   claim if result is :replay(reply) { identical(some(reply), (old self).outcome(stamp.id)?.reply) }

@@ -52,6 +52,21 @@ pub spec fn Server.has_renewed_only(
   }
 }
 
+// Whether all that a server holds is as it was, apart from when one session was last heard of.
+pub spec fn Server.differs_only_in_lease(
+  self,
+  before: Server<Reply, Waiter>,
+  id: SessionId,
+) -> Bool {
+  identical(self, Server { ..before, sessions: @sessions })
+    and (every other: SessionId {
+      other == id or identical(@sessions.value_of(other), before.sessions.value_of(other))
+    })
+    and @sessions.value_of(id) is some(session)
+    and before.sessions.value_of(id) is some(earlier)
+    and identical(session, Session { ..earlier, renewed_at: session.renewed_at })
+}
+
 // Whether a session has gone a whole lease without being renewed, and has no request running.
 pub spec fn Server.is_idle(self, id: SessionId, now: MonotonicTime) -> Bool {
   @renewed_at(id) is some(heard)
