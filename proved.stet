@@ -15,6 +15,11 @@ pub unique type Call =
 
 spec fn Call.closes(self, id: RequestId) -> Bool { self is :apply(record, _) and record.closes(id) }
 
+// Whether any result that a call applies has a stamp inside a window. `begin` may get any stamp.
+spec fn Call.is_inside(self, window: Int?) -> Bool {
+  if self is :apply(record, _) { is_inside(record, window) }
+}
+
 // Whether a call abandons the very attempt that a server is running for a request.
 spec fn Call.abandons(self, server: Server<Text, Int>, id: RequestId) -> Bool {
   self is :abandon(attempt, _) and attempt.stamp.id == id and server.is_running(attempt)
@@ -183,6 +188,10 @@ pub fn is_cleared(edit server: Server<Text, Int>, take calls: List<Call>, id: Re
   }
 
   claim keeps_lease(old server, server, id.session)
+  claim if has_closed_behind(old server, id)
+      and every call in old calls { call.is_inside(server.window) } {
+    has_closed_behind(server, id)
+  }
 
   var was_cleared = false
   for at, call in take calls {
@@ -268,6 +277,49 @@ pub fn expiry_after_ending(
 
   _ = is_cleared(edit server, calls, id)
   server.expiry_records(later)
+}
+
+// Results don't pile up. So long as each saved result's stamp is inside the window, as that of any
+// request that it clears is, no two results that a session keeps are a window or more apart.
+pub fn serve_with_window(
+  lease: Duration,
+  random: [u8; 16],
+  window: Int,
+  saved: [Record<Text>],
+  now: MonotonicTime,
+  take calls: List<Call>,
+  id: RequestId,
+) -> Server<Text, Int> {
+  require lease > 0s, window >= 1
+  spec are_inside = (every record in saved { is_inside(record, window) })
+    and every call in old calls { call.is_inside(window) }
+
+  claim if are_inside and result.outcome(id) is not none {
+    every other: RequestId {
+      if other.session == id.session and result.outcome(other) is not none {
+        id.sequence - other.sequence < window
+      }
+    }
+  }
+
+  var server = restart(lease, random, window, saved, now)
+  _ = is_cleared(edit server, calls, id)
+  server
+}
+
+pub spec fn is_inside(record: Record<Text>, window: Int?) -> Bool {
+  if record is :completed(stamp, _) { not stamp.is_too_far_ahead(window) }
+}
+
+// Whether keeping a request's result has closed all those that are a window or more behind it.
+pub spec fn has_closed_behind(server: Server<Text, Int>, id: RequestId) -> Bool {
+  if server.window is some(size) and server.outcome(id) is not none {
+    every other: RequestId {
+      if other.session == id.session and id.sequence - other.sequence >= size {
+        server.is_closed(other)
+      }
+    }
+  }
 }
 
 pub data Waiters { told_to_wait: List<Int> = [], handed_back: List<Int> = [] }
