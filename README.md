@@ -111,6 +111,49 @@ It prints `1 pending`, `the server runs pay 5`, `1 pending`, `pay 5: paid` and `
 
     stet build demo/payer.stet -o tmp/payer && tmp/payer tmp/payments
 
+## Stopping a client from running too far ahead
+One stuck request holds back its client's acknowledgment, so the server keeps every later result. To cap that, give `Server.new` a `window` of 1 or more, which applies to each session. It isn't saved, so give it each time that you make a server.
+
+A request is too far ahead when its number, less the lowest awaited number in its stamp, is the window or more. It's refused with `:too_far_ahead`, unless another reason applies. But a copy of a request that's already running or saved still waits or replays.
+
+**On this refusal, a client keeps the request, and doesn't finish it.** Once earlier ones have finished, it calls `retry(id)`, which gives the same number with a new stamp. The old stamp would still be too far ahead. A client that was built before this reason existed can't read it, so upgrade your clients first.
+
+```stet
+import local/runonce { Client, Server }
+
+fn main() {
+  var server = Server<Text, Int>.new(lease: 10m, random: Random.bytes(16), window: 2)
+  (session, opened) = server.open_session(Random.bytes(16))
+  _ = server.apply(opened, Clock.monotonic())  // The server saves its records as above.
+
+  var client = Client<Text>.new(session)
+  for request in ["pay 1", "pay 2", "pay 3"] { _ = client.start(request) }
+
+  for is_first_lost in [true, false] {
+    for id in client.pending() {
+      (stamp, request) = client.retry(id) else continue
+      if is_first_lost and id.sequence == 1 { continue }
+      match server.begin(stamp, request, 1, Clock.monotonic()) {
+        :execute(attempt) => _ = server.apply(attempt.record<Text>("paid"), Clock.monotonic())
+        :replay(_) => {}
+        :wait => continue
+        :refuse(:too_far_ahead) => {
+          Console.print("{request}: later")
+          continue  // It stays pending.
+        }
+        :refuse(why) => fail why
+      }
+
+      _ = client.finish(id)
+      Console.print("{request}: done")
+    }
+  }
+}
+```
+It prints `pay 2: done`, `pay 3: later`, `pay 1: done` and `pay 3: done`.
+
+**The window doesn't limit sessions, running attempts or waiters,** nor the abandoned attempts that are remembered.
+
 ## The calls
 | `Client<Request>` | What it does |
 |-|-|
@@ -134,7 +177,7 @@ It prints `1 pending`, `the server runs pay 5`, `1 pending`, `pay 5: paid` and `
 
 | `Server<Reply, Waiter>` | What it does |
 |-|-|
-| `Server.new(lease, random)` | Makes an empty server, which knows its own attempts by those 16 random bytes. |
+| `Server.new(lease, random, window)` | Makes an empty server, which knows its own attempts by those 16 random bytes. The window is optional. |
 | `open_session(random)` | Returns a new session's id, and its record. |
 | `begin(stamp, contents, waiter, now)` | Returns `:execute(attempt)`, `:wait`, `:replay(reply)` or `:refuse(why)`. |
 | `attempt.record(reply)` | Returns the record to save with the request's changes. |
@@ -144,13 +187,13 @@ It prints `1 pending`, `the server runs pay 5`, `1 pending`, `pay 5: paid` and `
 | `expiry_records(now)` | Returns records that expire the sessions that have been idle for a lease, and have no request running. Call it from a timer. |
 | `snapshot()` | Returns records that can replace all those applied so far. |
 | `running_requests()` | Lists the running requests in the order that they were cleared, each with its `id`, `cleared_at` and `waiter_count`. Use it to see a stuck attempt. |
-| `session_count()`, `result_count(session)` | Count open sessions and kept results. Nothing counts abandoned attempts. The package sets no limits, so set your own if you don't trust your clients. |
+| `session_count()`, `result_count(session)` | Count open sessions and kept results. Nothing counts abandoned attempts. The package sets no limits but your window, so set your own if you don't trust your clients. |
 
 ## Your part
 - **Save a request's record and its changes in one transaction.** An effect outside it, such as an email, can happen again after a crash.
 - **Save, then apply, then answer.** That goes for every record. After a crash, one that you can read back may still not be on disk, so make sure that it is before you answer from it.
 - **End every attempt,** by applying its record or by `abandon`, even if your handler fails or panics. Otherwise its duplicates are parked, and its session is kept, until a restart. `running_requests` shows such an attempt.
-- **End every start and finish of a `SavingClient`,** by applying its record or by `withdraw`. Until then it holds back the acknowledgment, so the server keeps every later result.
+- **End every start and finish of a `SavingClient`,** by applying its record or by `withdraw`. Until then it holds back the acknowledgment, so the server keeps every later result, and any window fills up.
 - **Abandon or withdraw only if nothing was saved.** If a save timed out, find out how it ended, or restart once it can no longer land.
 - **After a restart, apply every saved record before you serve, start or send.** Their order doesn't matter, and nor do repeats.
 - **Run one Server for each set of records, and one client for each session.** Tasks can share either through a `shared port`. A `Client` that restarts opens a new session. A `SavingClient` keeps its own, so save its id, and see that a replaced client's saves can't land later.
@@ -162,7 +205,7 @@ It prints `1 pending`, `the server runs pay 5`, `1 pending`, `pay 5: paid` and `
 
 ## What's proved
 - **Once only.** A request whose result has been saved and applied is never cleared again, whatever calls follow. That also holds after a restart from any list of records that includes its own. A running request isn't cleared again unless its own attempt is abandoned.
-- **New work runs.** A request is cleared exactly when its session is open, and it isn't running, saved, acknowledged or known to have been abandoned with other contents. After a restart, it's cleared exactly when the records leave its session open, and neither hold its result nor acknowledge it.
+- **New work runs.** A request is cleared exactly when its session is open, and it isn't too far ahead, running, saved, acknowledged or known to have been abandoned with other contents. After a restart, it's cleared exactly when it isn't too far ahead, and the records leave its session open, and neither hold its result nor acknowledge it.
 - **Retries.** While a result is kept, a retry gets that result, and other contents are refused. That holds after a restart from records in any order, and any calls after it, until a record acknowledges the request or expires its session. From then on, its retries are refused.
 - **Duplicates.** While a request runs, a duplicate is parked, and other contents are refused. Each waiter is handed back exactly once, in order, when the attempt ends.
 - **Abandoned attempts.** `abandon` ends only the attempt that it's given. If that has already ended, or was cleared by a Server with other random bytes, it changes nothing and returns no waiters. Otherwise, short of a restart, its contents are remembered until the request is acknowledged or its session expires, and no longer.
@@ -172,6 +215,8 @@ It prints `1 pending`, `the server runs pay 5`, `1 pending`, `pay 5: paid` and `
 - **Running requests.** The list has each running request once, and no other, in the order that they were cleared. Each entry has the time that `begin` was given then, and the number of waiters now parked.
 - **Sessions.** A new session's token is the 16 bytes that you gave. Its serial hasn't been handed out since the restart, and belongs to no open or expired session.
 - **Refusals.** The reason that a refusal gives is true. `:expired` goes by the session's serial alone, since an expired session's token is forgotten.
+- **The window.** A request that's too far ahead is never cleared. It's refused for that reason exactly when it would otherwise have been cleared, and that changes nothing but its session's lease. The laws about restarts and snapshots hold whatever window the new server has.
+- **Results behind a stuck request.** No two results that a session keeps have numbers a window or more apart, so long as every saved result's stamp is inside the window. One that was saved under a larger window, or none, may not be.
 - **Snapshots.** A snapshot rebuilds a server with the same results, the same acknowledged requests, and the same open and expired sessions.
 - **Clients.** A `Client` never uses a number twice, retries just the request that it started, and never acknowledges one that it still awaits.
 - **Saving clients, through crashes.** Whatever is started, finished, saved, applied or withdrawn, and wherever it crashes, a `SavingClient` never stamps two requests with one number, nor one that it has acknowledged. A saved start is unacknowledged until its finish is saved, and once it's applied it's awaited with the same contents. After that finish is applied, or a restart, it's never awaited again.
@@ -195,10 +240,10 @@ The laws about several calls are in proved.stet.
 - That a `Client`, a `SavingClient`, a `Server` or an `Attempt` can't be copied, nor an `Attempt` forged. test/misuse.sh checks that the compiler refuses those.
 - The bank demo, through failed writes, a full disk, crashes and power cuts: that a deposit counts once, stays once it's confirmed, and is answered when the disk works again, and that no attempt is then left running.
 - The payer demo, through kills, power cuts and failed writes: that each deposit is made once. If its session has expired, it stops and names the deposit to check.
-- That the two examples above print what they say. test/readme.sh runs them.
+- That the three examples above print what they say. test/readme.sh runs them.
 
-The tests also compare the server and both clients with plain models, and simulate racing clients, tasks that share a saving client, lost messages, failed saves, crashes and handlers that outlive their Server.
+The tests also compare the server and both clients with plain models, and simulate racing clients, clients that outrun a window, tasks that share a saving client, lost messages, failed saves, crashes and handlers that outlive their Server.
 
-It's checked at run time that a lease is positive, that a Server, a saving client and a session each get 16 random bytes, that a stamp doesn't acknowledge its own request, and that counters don't overflow.
+It's checked at run time that a lease is positive, that a window is 1 or more, that a Server, a saving client and a session each get 16 random bytes, that a stamp doesn't acknowledge its own request, and that counters don't overflow.
 
-test/scale.stet runs a million requests and a million sessions, and a million requests that all run at once. When it was measured, a 100-byte request took about 0.2 µs for both sides together, and about 1 µs with a million results awaited. Listing a million running requests took about 0.1 s, and they add nothing to a search for lapsed sessions. Rebuilding a saving client from a million shuffled records took about 0.5 s.
+test/scale.stet runs a million requests and a million sessions, a million requests that all run at once, and a million behind a stuck one with a window. When it was measured, a 100-byte request took about 0.2 µs for both sides together, and about 1 µs with a million results awaited. Listing a million running requests took about 0.1 s, and they add nothing to a search for lapsed sessions. Rebuilding a saving client from a million shuffled records took about 0.5 s.

@@ -24,3 +24,8 @@ the server runs pay 5
 1 pending
 pay 5: paid
 0 pending'
+
+prints 3 'pay 2: done
+pay 3: later
+pay 1: done
+pay 3: done'
