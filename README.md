@@ -204,24 +204,26 @@ It prints `pay 2: done`, `pay 3: later`, `pay 1: done` and `pay 3: done`.
 - **Treat `:expired` and `:unknown_session` as "outcome unknown".** The request may have run, so check before you send it again in a new session. A session can expire while its client is down.
 
 ## What's proved
-- **Once only.** A request whose result has been saved and applied is never cleared again, whatever calls follow. That also holds after a restart from any list of records that includes its own. A running request isn't cleared again unless its own attempt is abandoned.
+A request is *cleared* when `begin` returns `:execute`. A session's id has a *serial*, which counts the server's sessions, and a random *token*.
+
+- **Once only.** A request whose result has been saved and applied is never cleared again, whatever calls follow. That also holds after a restart from any list of records that includes its own. A running request isn't cleared again unless its own attempt is abandoned, or the server restarts before its result is saved.
 - **New work runs.** A request is cleared exactly when its session is open, and it isn't too far ahead, running, saved, acknowledged or known to have been abandoned with other contents. After a restart, it's cleared exactly when it isn't too far ahead, and the records leave its session open, and neither hold its result nor acknowledge it.
 - **Retries.** While a result is kept, a retry gets that result, and other contents are refused. That holds after a restart from records in any order, and any calls after it, until a record acknowledges the request or expires its session. From then on, its retries are refused.
 - **Duplicates.** While a request runs, a duplicate is parked, and other contents are refused. Each waiter is handed back exactly once, in order, when the attempt ends.
-- **Abandoned attempts.** `abandon` ends only the attempt that it's given. If that has already ended, or was cleared by a Server with other random bytes, it changes nothing and returns no waiters. Otherwise, short of a restart, its contents are remembered until the request is acknowledged or its session expires, and no longer.
+- **Abandoned attempts.** `abandon` ends only the attempt that it's given. If that has already ended, or another Server cleared it, it changes nothing and returns no waiters. An abandoned request's contents are remembered until it's acknowledged, its session expires or the server restarts, and no longer.
 - **Discarding.** A result is discarded only by a record that acknowledges it or expires its session. The server makes such records only from what a client acknowledged, for sessions whose leases have run out, or to repeat them in a snapshot. `keep_alive` returns a record whenever something new is acknowledged.
-- **Leases.** `begin`, `keep_alive`, `apply` and abandoning a running attempt renew their own session's lease and no other, and nothing shortens one. A restart gives each session a whole lease. `expiry_records` names every session whose lease has run out and that has no request running, unless it shares its serial with one that has to be kept.
-- **Slow requests.** A session isn't named for expiry while one of its requests is running, even an acknowledged one, nor for a whole lease after that attempt ends. A record that was made earlier still expires it.
-- **Running requests.** The list has each running request once, and no other, in the order that they were cleared. Each entry has the time that `begin` was given then, and the number of waiters now parked.
+- **Leases.** `begin`, `keep_alive`, `apply` and abandoning a running attempt renew their own session's lease and no other, and nothing shortens one. A restart gives each session a whole lease. `expiry_records` names every session whose lease has run out and that has no request running, unless it shares its serial with one that has to be kept (NOTES.md says when). That `open_session` renews no other session's lease is only tested.
+- **Slow requests.** A session isn't named for expiry while one of its requests is running, even an acknowledged one, nor for a whole lease after that attempt ends. But an expiry record that was made before the request began still expires the session when you apply it, and the request's result isn't kept.
+- **Running requests.** The list has each running request once, and no other, in the order that they were cleared. Each entry has the time that was given to the `begin` that cleared it, and the number of waiters now parked.
 - **Sessions.** A new session's token is the 16 bytes that you gave. Its serial hasn't been handed out since the restart, and belongs to no open or expired session.
 - **Refusals.** The reason that a refusal gives is true. `:expired` goes by the session's serial alone, since an expired session's token is forgotten.
 - **The window.** A request that's too far ahead is never cleared. It's refused for that reason exactly when it would otherwise have been cleared, and that changes nothing but its session's lease. The laws about restarts and snapshots hold whatever window the new server has.
-- **Results behind a stuck request.** No two results that a session keeps have numbers a window or more apart, so long as every saved result's stamp is inside the window. One that was saved under a larger window, or none, may not be.
+- **Results behind a stuck request.** With a window of 3, a session's kept results lie within 3 consecutive numbers, so there are at most 3, and likewise for any window. There may be more if some were cleared under a larger window, or none.
 - **Snapshots.** A snapshot rebuilds a server with the same results, the same acknowledged requests, and the same open and expired sessions.
 - **Clients.** A `Client` never uses a number twice, retries just the request that it started, and never acknowledges one that it still awaits.
-- **Saving clients, through crashes.** Whatever is started, finished, saved, applied or withdrawn, and wherever it crashes, a `SavingClient` never stamps two requests with one number, nor one that it has acknowledged. A saved start is unacknowledged until its finish is saved, and once it's applied it's awaited with the same contents. After that finish is applied, or a restart, it's never awaited again.
-- **Their calls.** Only `apply` changes what's awaited. The lowest awaited number is the least of the awaited requests, the starts that are neither applied nor withdrawn, and one more than the highest number applied. `finish` returns a request exactly when it's awaited and has no finish under way. `withdraw` takes back just the client's own record that's neither applied nor withdrawn, and otherwise changes nothing. Another session's record is refused, and changes nothing.
-- **Rebuilding them.** From records in any order and with repeats, a client awaits just the requests with a start and no finish, with their contents, and goes on from the highest number. Its snapshot rebuilds the same requests, and goes on from the highest number applied. It keeps finished requests finished, and leaves room for a start that isn't applied yet.
+- **Saving clients, through crashes.** Whatever is started, finished, saved, applied or withdrawn, and wherever it crashes, a `SavingClient` never stamps two requests with one number, nor one that it has acknowledged. A saved start is unacknowledged until its finish is saved, and once it's applied it's awaited with the same contents. Once its finish is saved, and then applied or followed by a restart, it's never awaited again.
+- **A saving client's calls.** Only `apply` changes what's awaited. The lowest awaited number is the least of the awaited requests, the starts that are neither applied nor withdrawn, and one more than the highest number applied. `finish` returns a request exactly when it's awaited and has no finish under way. `withdraw` takes back just the client's own record that's neither applied nor withdrawn, and otherwise changes nothing. Another session's record is refused, and changes nothing.
+- **Rebuilding a saving client.** From records in any order and with repeats, a client awaits just the requests with a start and no finish, with their contents, and goes on from the highest number. Its snapshot rebuilds the same requests, and goes on from the highest number applied. Finished requests stay finished, and a start that was saved but not yet applied still counts if you keep its record beside the snapshot.
 
 The laws about several calls are in proved.stet.
 
