@@ -1,8 +1,9 @@
 // A program's first release counts dollars, and its second counts cents. The records that it saved
 // have to be converted as its own data is.
 import bytes { Bytes }
+import codec
 import json { Json }
-import runonce { ClientRecord, Record, RequestId, SavingClient, Server, SessionId }
+import runonce { ClientRecord, Record, SavingClient, Server, SessionId }
 import ./helpers { lease, stamp }
 
 data Dollars { amount: u32 }
@@ -137,5 +138,81 @@ test "records inside a saved type of the program's own are converted once" {
   entry = form.read<Entry<Cents>>(form.write(first.pay(Dollars { amount: 5 })))
   _ = second.server.apply(entry.result, Clock.monotonic())
   second.client.apply(entry.start)
+  expect second.amounts() == at_both_ends([500])
+}
+
+// Holds any value as the program's own saved data does.
+data Ledger<T: Owned> { value: T }
+Ledger<T: Owned + Bytes<For>> is Bytes { is_saved = true }
+Ledger<T: Owned + Json> is Json { is_saved = true }
+
+// Saves a value by itself, and in a ledger.
+fn Form.write_both<T: Bytes<bytes.Anywhere> + Json + Owned>(
+  self,
+  take value: T,
+) -> (List<u8>, List<u8>) {
+  (@write(value), @write(Ledger { value }))
+}
+
+// Both have to be read as the same value, or both be refused.
+fn Form.expect_alike<T: Bytes<bytes.Anywhere> + Json + Owned + Equal>(
+  self,
+  saved: (List<u8>, List<u8>),
+) {
+  expect @try_read<T>(saved.0) == @try_read<Ledger<T>>(saved.1)?.value
+}
+
+// Here the versions lie deep inside a reply or a request.
+type Order<Money: Owned> = single(Money) | several(List<Money?>) | named(Map<Text, Money>)
+Order<Money: Owned + Bytes<For>> is Bytes { is_saved = true }
+Order<Money: Owned + Json> is Json { is_saved = true }
+
+test "any first release's record is read as the program's own data is" (
+  form: Form,
+  result: Record<Order<Dollars>>,
+  start: ClientRecord<Order<Dollars>>,
+) {
+  form.expect_alike<Record<Order<Cents>>>(form.write_both(result))
+  form.expect_alike<ClientRecord<Order<Cents>>>(form.write_both(start))
+}
+
+test "any second release's record reads back, and the first reads it as it does its own data" (
+  form: Form,
+  result: Record<Order<Cents>>,
+  start: ClientRecord<Order<Cents>>,
+) {
+  expect form.read<Record<Order<Cents>>>(form.write(result)) == result
+  expect form.read<ClientRecord<Order<Cents>>>(form.write(start)) == start
+  form.expect_alike<Record<Order<Dollars>>>(form.write_both(result))
+  form.expect_alike<ClientRecord<Order<Dollars>>>(form.write_both(start))
+}
+
+// The package wrote these before its records had versions. Never change them.
+const result_hex = "c26675826c41d85d0182a88f2bd382b4164b7e0150070707070707070707070707070707070182"
+  + "b43ff9ac81cc390558209350872d712a127c494d7dc35e46b0bc9e62e288239708e581dfc3a1400154a4"
+
+const start_hex = "8330432073a88fe0c2c7db0181cc390582b4164b7e015007070707070707070707070707070707"
+const session_json = `{"session":{"serial":1,"token":"BwcHBwcHBwcHBwcHBwcHBw=="},`
+const start_json = session_json + `"change":{"started":[1,{"amount":5}]}}`
+
+const result_json = `{"completed":[{"id":`
+  + session_json
+  + `"sequence":1},"lowest_awaited":1},`
+  + `{"digest":"k1CHLXEqEnxJTX3DXkawvJ5i4ogjlwjlgd/DoUABVKQ=","reply":{"amount":5}}]}`
+
+fn Form.sample(self, hex: Str, text: Str) -> List<u8> {
+  match self {
+    :bytes => codec.from_hex(hex) else panic("a sample isn't hex")
+    :json => copy text.bytes
+  }
+}
+
+test "records that hold first versions keep their form, and are read as first versions" {
+  form = each(Form.all)
+  (result, start) = (form.sample(result_hex, result_json), form.sample(start_hex, start_json))
+  expect form.write(form.read<Record<Dollars>>(result)) == result
+  expect form.write(form.read<ClientRecord<Dollars>>(start)) == start
+
+  var second = Logs { form, server: [result], client: [start] }.restart()
   expect second.amounts() == at_both_ends([500])
 }
