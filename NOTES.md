@@ -12,7 +12,7 @@
 5. Once my result has been discarded, my retries of it are refused for good.
 6. My client never uses a number twice, and never acknowledges a request that it still awaits.
 7. No other client shares my session, and none can use it without all 16 random bytes of its token.
-8. A record that one release saved means the same to every later release.
+8. A record that one release saved means the same to every later release. The one exception is an old record that doesn't say which version of my reply or request it holds, which is read as the first.
 9. The list of running requests shows exactly those that are running.
 10. Abandoning an attempt never ends any attempt but that one.
 11. My session is never named for expiry while one of my requests is running, nor for a whole lease after it ends.
@@ -22,6 +22,7 @@
 15. Neither my saving client's memory nor its snapshot grows with the number of finished requests, even behind a stuck one.
 16. A request that's too far ahead is never cleared to run.
 17. Refusing a request as too far ahead changes nothing but its session's lease.
+18. After an upgrade, my saved replies and requests are converted just as my own saved data is.
 
 ## Other rules
 - There's one write for each request, so contents that are lost in a crash aren't remembered, and that number may then run with other contents.

@@ -154,6 +154,19 @@ It prints `pay 2: done`, `pay 3: later`, `pay 1: done` and `pay 3: done`.
 
 **The window doesn't limit sessions, running attempts or waiters,** nor the abandoned attempts that are remembered.
 
+## Upgrading your program
+### Replies and requests with versions
+To change the unit or the meaning of a saved reply or request, give its type a new version and an `upgrade`, as `stet doc HOW.migrate` says. A `Record` or a `ClientRecord` then converts it as it's read, from bytes or JSON, just as your own saved data is converted. An older release can't read a record that holds a newer version. Your types need two things:
+- **Say `is_saved = true` for your reply and request types,** as in `Money is Bytes, Json { is_saved = true }`, and run `stet accept` for each release. With bytes, a second version doesn't build without it.
+- **Say it too for any type of your own that you save a record inside,** as the demos' entries do. Only the outermost type counts, so inside an unmarked one, an old reply or request is taken for the current version.
+
+**Careful, if you've already saved a second or later version** in records that were written by themselves, or in a plain list, with a release of this package from before this section. Those records don't say which version they hold, so they're now read as the first, and upgraded again: 700 cents become 70,000. The same goes for those inside an unmarked type of your own, once you mark it. Carry them over before you apply any:
+1. Declare a copy of that version's type, with the same fields but no `version` or `upgrade`, such as `UnmarkedCents`. Do the same for any versioned type inside it.
+2. Read each record that was written with that version as a `Record<UnmarkedCents>` or a `ClientRecord<UnmarkedCents>`. That includes snapshots and backups. Nothing in a record tells you which those are, so go by the release that wrote it.
+3. If it's `:completed` or `:started`, build the same record with the value in your real type, and save that in its place. tests/upgrade.tests does this.
+
+Records that hold only first versions need nothing, and nor do those that were saved inside a type that already said `is_saved = true`.
+
 ## The calls
 | `Client<Request>` | What it does |
 |-|-|
@@ -236,6 +249,7 @@ The laws about several calls are in proved.stet.
 
 ## What's only tested
 - The byte and JSON formats: that values read back, and that each form's first samples are still read and written the same way. `stet check` also compares the byte formats with saved/, which covers `Record` and `ClientRecord` through the demos' entries.
+- That saved replies and requests are upgraded as your own data is. test/upgrade.sh also builds two releases of a program that uses the package.
 - That old records left beside a snapshot change nothing, and that a run of expired sessions takes one record.
 - That a saving client's snapshot has at most two records for each awaited request, one for each start under way, and one more, once its rebuild has ended. Its memory holds the same runs of numbers. Before that, each gap left by a start that was never saved costs one more.
 - `session_count`, `result_count`, the order of `pending`, the words of a refusal, and that `keep_alive` returns no record when nothing is new.

@@ -5,11 +5,14 @@ import runonce { Acknowledgment, Attempt, Record, Refusal, Server, SessionId, St
 import server/wal
 
 pub type Connection = Int
-pub data Deposit is Bytes { amount: u32 }
 pub type Answer = balance(Int) | refused(Refusal) | try_again
 
+pub data Deposit { amount: u32 }
+pub Deposit is Bytes { is_saved = true }
+
 // One write to the log, so a crash keeps both the balance and the record, or neither.
-data Entry is Bytes { balance: Int, record: Record<Int> }
+data Entry { balance: Int, record: Record<Int> }
+Entry is Bytes { is_saved = true }
 
 pub type Bank {
   log: wal.BlockingLog,

@@ -16,7 +16,7 @@ data Progress { started: Size, paid: Int }
 // One write to the log, so a crash keeps both the progress and the record, or neither.
 type Entry = opened(SessionId) | changed(Progress, ClientRecord<Deposit>)
 
-Entry is Bytes
+Entry is Bytes { is_saved = true }
 
 type Payer { log: wal.BlockingLog, client: SavingClient<Deposit>, progress: Progress }
 

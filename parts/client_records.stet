@@ -16,8 +16,9 @@ pub type ClientChange<Request: Owned> =
 // Which client made a start or a finish, by its random bytes, and which of its records that was.
 pub data Origin { client: [u8; 16], number: Int }
 
-pub ClientRecord<Request: Owned + Bytes<For>> is Bytes
-pub ClientRecord<Request: Owned + Json> is Json
+// With `is_saved`, a record says which version of a request it holds, so an old one is upgraded.
+pub ClientRecord<Request: Owned + Bytes<For>> is Bytes { is_saved = true }
+pub ClientRecord<Request: Owned + Json> is Json { is_saved = true }
 
 // A client was given a record of this session, which isn't its own.
 pub data OtherSession { session: SessionId }

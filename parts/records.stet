@@ -17,8 +17,9 @@ pub type Record<Reply: Owned> =
   | acknowledged(Acknowledgment)
   | expired(Span)
 
-pub Record<Reply: Owned + Bytes<For>> is Bytes
-pub Record<Reply: Owned + Json> is Json
+// With `is_saved`, a record says which version of a reply it holds, so an old one is upgraded.
+pub Record<Reply: Owned + Bytes<For>> is Bytes { is_saved = true }
+pub Record<Reply: Owned + Json> is Json { is_saved = true }
 
 // Returns the records that expire just these sessions.
 fn expiry_of<Reply: Owned>(serials: SpanSet) -> List<Record<Reply>> {

@@ -3,7 +3,7 @@
 import bytes { Bytes }
 import codec
 import json { Json }
-import runonce { ClientRecord, Record, SavingClient, Server, SessionId }
+import runonce { ClientRecord, Outcome, Record, SavingClient, Server, SessionId }
 import ./helpers { lease, stamp }
 
 data Dollars { amount: u32 }
@@ -215,4 +215,31 @@ test "records that hold first versions keep their form, and are read as first ve
 
   var second = Logs { form, server: [result], client: [start] }.restart()
   expect second.amounts() == at_both_ends([500])
+}
+
+// Cents, as the package saved them before its records had versions.
+data UnmarkedCents { amount: Int }
+UnmarkedCents is Bytes, Json
+
+test "cents that were saved with no version are carried over as README.md says, and only once" {
+  form = each(Form.all)
+  var before = Ends<UnmarkedCents>.new(), old_logs = Logs { form }, logs = Logs { form }
+  old_logs.save(before.pay(UnmarkedCents { amount: 700 }))
+  var misread = old_logs.restart()
+  expect misread.amounts() == at_both_ends([70_000])
+
+  old_start = form.read<ClientRecord<UnmarkedCents>>(old_logs.client[0])
+  :started(sequence, request) = old_start.change else panic("it isn't a start")
+  :completed(sent, outcome) =
+    form.read<Record<UnmarkedCents>>(old_logs.server[0]) else panic("it isn't a result")
+  reply = Cents { amount: outcome.reply.amount }
+  logs.save(Entry<Cents> {
+    result: :completed(sent, Outcome { digest: outcome.digest, reply }),
+    start: ClientRecord { session, change: :started(sequence, Cents { amount: request.amount }) },
+  })
+
+  var after = logs.restart()
+  expect after.amounts() == at_both_ends([700])
+  expect form.try_read<Record<UnmarkedCents>>(logs.server[0]) is none
+  expect form.try_read<ClientRecord<UnmarkedCents>>(logs.client[0]) is none
 }
