@@ -1,6 +1,7 @@
 #!/bin/sh
 # The proofs are about one client, Server or Attempt. A user who could copy or forge one could use a
-# number twice or run a request twice, so each of these programs has to be refused.
+# number twice or run a request twice, and one who got a session's token could use that session,
+# so each of these programs has to be refused.
 set -eu
 
 mkdir -p tmp/misuse
@@ -8,7 +9,7 @@ trap "rm -r tmp/misuse" EXIT
 program=tmp/misuse/misuse.stet
 
 check() {
-  printf 'import runonce { Attempt, Client, SavingClient, Server, SessionId }\n%s\n' "$1" > "$program"
+  printf 'import runonce { Attempt, Client, RunningRequest, SavingClient, Server, SessionId }\n%s\n' "$1" > "$program"
   stet check "$program" 2>&1
 }
 
@@ -29,3 +30,8 @@ refused private-field 'pub fn relabel(edit a: Attempt, b: Attempt) { a.stamp = b
 refused private-field 'pub fn relabel(edit a: Attempt, b: Attempt) { a.digest = b.digest }'
 refused private-field 'pub fn rehome(edit client: Client<Int>, id: SessionId) { client.session = id }'
 refused private-field 'pub fn rehome(edit client: SavingClient<Int>, id: SessionId) { client.session = id }'
+
+check 'pub fn waiters(entry: RunningRequest) -> Int { entry.waiter_count }'
+refused unknown-member 'pub fn session(entry: RunningRequest) -> SessionId { entry.id.session }'
+refused unknown-member 'pub fn session(entry: RunningRequest) -> SessionId { entry.session }'
+refused unknown-member 'pub fn token(entry: RunningRequest) -> [u8; 16] { entry.token }'
