@@ -1,5 +1,5 @@
 // The list of running requests.
-import runonce { RunningRequest, Stamp }
+import runonce { RunningRequest, Sequence, SessionId, Stamp }
 import ./helpers { Host, pass, stamp }
 
 fn entry(request: Stamp, cleared_at: MonotonicTime, waiter_count: Size) -> RunningRequest {
@@ -76,4 +76,30 @@ test "a request is listed until it ends, though an earlier record expires its se
   expect host.commit(attempt.record("paid")) == [7]
   expect host.server.running_requests().is_empty()
   expect host.ask(request, "pay 5") == "refuse expired"
+}
+
+type SessionIndex = Int where 0 <= it < 4
+
+// Sends these requests in four sessions with fresh tokens, of which each pair shares a serial.
+fn list_after(requests: [(SessionIndex, Sequence)]) -> List<RunningRequest> {
+  var host = Host.new()
+  sessions = List.filled_by(4, at => {
+    var session = SessionId { serial: 1 + at / 2, token: [0; 16] }
+    for place, byte in Random.bytes(16) { session.token[place] = byte }
+    session
+  })
+
+  for session in sessions { _ = host.commit(:opened(session)) }
+  for (at, sequence) in requests {
+    expect host.ask(stamp(sessions[at], sequence), "a") is "execute" | "wait"
+  }
+
+  host.server.running_requests()
+}
+
+test "the list is the same whatever the tokens are, so it gives none away" (
+  requests: List<(SessionIndex, Sequence)>,
+) {
+  (with_some_tokens, with_others) = (list_after(requests), list_after(requests))
+  expect with_some_tokens == with_others
 }
