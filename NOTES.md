@@ -23,6 +23,7 @@
 16. A request that's too far ahead is never cleared to run.
 17. Refusing a request as too far ahead changes nothing but its session's lease.
 18. After an upgrade, my saved replies and requests are converted just as my own saved data is.
+19. Nothing in the list of running requests lets anyone use a session.
 
 ## Other rules
 - There's one write for each request, so contents that are lost in a crash aren't remembered, and that number may then run with other contents.

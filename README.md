@@ -199,7 +199,7 @@ Records that hold only first versions need nothing, and nor do those that were s
 | `keep_alive(acknowledgment, now)` | Renews a session, and may return a record. |
 | `expiry_records(now)` | Returns records that expire the sessions that have been idle for a lease, and have no request running. Call it from a timer. |
 | `snapshot()` | Returns records that can replace all those applied so far. |
-| `running_requests()` | Lists the running requests in the order that they were cleared, each with its `id`, `cleared_at` and `waiter_count`. Use it to see a stuck attempt. |
+| `running_requests()` | Lists the running requests in the order that they were cleared, each with its session's `serial`, its `sequence`, `cleared_at` and `waiter_count`. Use it to see a stuck attempt. It holds no token, so it's safe to log. Entries can look alike, since two sessions may share a serial. |
 | `session_count()`, `result_count(session)` | Count open sessions and kept results. Nothing counts abandoned attempts. The package sets no limits but your window, so set your own if you don't trust your clients. |
 
 ## Your part
@@ -211,6 +211,7 @@ Records that hold only first versions need nothing, and nor do those that were s
 - **After a restart, apply every saved record before you serve, start or send.** Their order doesn't matter, and nor do repeats.
 - **Run one Server for each set of records, and one client for each session.** Tasks can share either through a `shared port`. A `Client` that restarts opens a new session. A `SavingClient` keeps its own, so save its id, and see that a replaced client's saves can't land later.
 - **Keep any record that's saved but not yet applied** when you replace the others with a snapshot.
+- **Keep session ids secret, and whatever holds them:** request ids, stamps, acknowledgments, attempts, records, snapshots and `OtherSession`. Anyone who sees one can use that session, discard its results and get its requests refused. To log a request, write just `id.session.serial` and `id.sequence`.
 - **Give each Server and SavingClient fresh random bytes.** Two that share them can take each other's attempts or records for their own.
 - **If you replace a Server while your program runs, first make sure that none of its attempts can still save.** A saved result counts wherever it's applied, whichever Server cleared it.
 - **Use an id as the waiter, and not the connection itself.** `begin` drops the waiter unless it returns `:wait`.
@@ -227,7 +228,7 @@ A request is *cleared* when `begin` returns `:execute`. A session's id has a *se
 - **Discarding.** A result is discarded only by a record that acknowledges it or expires its session. The server makes such records only from what a client acknowledged, for sessions whose leases have run out, or to repeat them in a snapshot. `keep_alive` returns a record whenever something new is acknowledged.
 - **Leases.** `begin`, `keep_alive`, `apply` and abandoning a running attempt renew their own session's lease and no other, and nothing shortens one. A restart gives each session a whole lease. `expiry_records` names every session whose lease has run out and that has no request running, unless it shares its serial with one that has to be kept (NOTES.md says when). That `open_session` renews no other session's lease is only tested.
 - **Slow requests.** A session isn't named for expiry while one of its requests is running, even an acknowledged one, nor for a whole lease after that attempt ends. But an expiry record that was made before the request began still expires the session when you apply it, and the request's result isn't kept.
-- **Running requests.** The list has each running request once, and no other, in the order that they were cleared. Each entry has the time that was given to the `begin` that cleared it, and the number of waiters now parked.
+- **Running requests.** The list has each running request once, and no other, in the order that they were cleared. Each entry has its session's serial, its number, the time that was given to the `begin` that cleared it and the number of waiters now parked, and nothing else, so no token.
 - **Sessions.** A new session's token is the 16 bytes that you gave. Its serial hasn't been handed out since the restart, and belongs to no open or expired session.
 - **Refusals.** The reason that a refusal gives is true. `:expired` goes by the session's serial alone, since an expired session's token is forgotten.
 - **The window.** A request that's too far ahead is never cleared. It's refused for that reason exactly when it would otherwise have been cleared, and that changes nothing but its session's lease. The laws about restarts and snapshots hold whatever window the new server has.
@@ -253,7 +254,7 @@ The laws about several calls are in proved.stet.
 - That old records left beside a snapshot change nothing, and that a run of expired sessions takes one record.
 - That a saving client's snapshot has at most two records for each awaited request, one for each start under way, and one more, once its rebuild has ended. Its memory holds the same runs of numbers. Before that, each gap left by a start that was never saved costs one more.
 - `session_count`, `result_count`, the order of `pending`, the words of a refusal, and that `keep_alive` returns no record when nothing is new.
-- That a `Client`, a `SavingClient`, a `Server` or an `Attempt` can't be copied, nor an `Attempt` forged. test/misuse.sh checks that the compiler refuses those.
+- That a `Client`, a `SavingClient`, a `Server` or an `Attempt` can't be copied, nor an `Attempt` forged, nor a session's id taken from the list of running requests. test/misuse.sh checks that the compiler refuses those.
 - The bank demo, through failed writes, a full disk, crashes and power cuts: that a deposit counts once, stays once it's confirmed, and is answered when the disk works again, and that no attempt is then left running.
 - The payer demo, through kills, power cuts and failed writes: that each deposit is made once. If its session has expired, it stops and names the deposit to check.
 - That the three examples above print what they say. test/readme.sh runs them.

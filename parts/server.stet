@@ -86,8 +86,13 @@ type Running<Waiter: Owned> {
   parked: List<Waiter>,
 }
 
-// `cleared_at` is the time that was given to the `begin` that cleared the request's attempt.
-pub data RunningRequest { id: RequestId, cleared_at: MonotonicTime, waiter_count: Size }
+// Names a request without its session's token, so it's safe to log, and two may look alike.
+pub data RunningRequest {
+  serial: Serial,
+  sequence: Sequence,
+  cleared_at: MonotonicTime,  // The time that was given to the `begin` that cleared its attempt.
+  waiter_count: Size,
+}
 
 pub unique type Decision<Reply: Owned> =
   | execute(Attempt)  // Do the work, and end the attempt as `Attempt` describes.
@@ -538,27 +543,22 @@ pub fn Server.snapshot(self) -> List<Record<Reply>> {
 // that's stuck. It includes those that have been acknowledged, or whose session has expired. It
 // sorts them all, so call it from a timer and not for each request.
 pub fn Server.running_requests(self) -> List<RunningRequest> {
-  claim every id: RequestId {
-    (@running_digest(id) is not none) == any request in result { request.id == id }
-  }
-
-  claim every request in result {
-    @cleared_at(request.id) == request.cleared_at
-      and @parked(request.id).size == request.waiter_count
-  }
-
-  claim every later in 0..result.size {
-    every earlier in 0..later { @was_cleared_before(result[earlier].id, result[later].id) }
-  }
+  claim any ids: List<RequestId> { @is_running_order(ids) and @has_entries_for(ids, result) }
 
   var numbered = @running.map(
-    (id, running) => (
-      running.attempt_number,
-      RunningRequest { id, cleared_at: running.cleared_at, waiter_count: running.parked.size },
-    )
+    (id, running) => (running.attempt_number, id, running.cleared_at, running.parked.size)
   )
-  numbered.sort_by_int(((number, _)) => number)
-  numbered.map(((_, request)) => request)
+  numbered.sort_by_int(((number, _, _, _)) => number)
+  entries = numbered.map(((_, id, cleared_at, waiter_count)) => RunningRequest {
+    serial: id.session.serial,
+    sequence: id.sequence,
+    cleared_at,
+    waiter_count,
+  })
+
+  spec ids = numbered.map(((_, id, _, _)) => id)
+  prove @is_running_order(ids) and @has_entries_for(ids, entries)
+  entries
 }
 
 pub fn Server.session_count(self) -> Size { @sessions.size }

@@ -9,6 +9,8 @@ pub type Sequence = Int where it >= 1
 
 // The serial lets a server remember any run of expired sessions as one range. The token is random,
 // so that a client can't guess another's session, or be taken for a client of another server.
+//
+// Careful: anyone who has an id can use its session, so keep it, and whatever holds it, secret.
 pub data SessionId { serial: Serial, token: [u8; 16] }
 
 pub SessionId is Ordered

@@ -109,6 +109,25 @@ pub spec fn Server.cleared_at(self, id: RequestId) -> MonotonicTime? {
   @running.get(id)?.cleared_at
 }
 
+// Whether these are just the running requests, each once, in the order that they were cleared.
+pub spec fn Server.is_running_order(self, ids: [RequestId]) -> Bool {
+  (every id: RequestId { (@running_digest(id) is not none) == ids.has(id) })
+    and every later in 0..ids.size {
+      every earlier in 0..later { @was_cleared_before(ids[earlier], ids[later]) }
+    }
+}
+
+// Whether each entry says this much of the request in its place, and nothing more.
+pub spec fn Server.has_entries_for(self, ids: [RequestId], entries: [RunningRequest]) -> Bool {
+  entries.size == ids.size and every at, id in ids {
+    RunningRequest { serial, sequence, cleared_at, waiter_count } = entries[at]
+    serial == id.session.serial
+      and sequence == id.sequence
+      and @cleared_at(id) == cleared_at
+      and @parked(id).size == waiter_count
+  }
+}
+
 // The digest of a request's contents, if it's running.
 pub spec fn Server.running_digest(self, id: RequestId) -> Digest? { @running.get(id)?.digest }
 

@@ -63,7 +63,8 @@ fn Model.running_requests(self) -> List<RunningRequest> {
   @cleared.filter_map(((id, cleared_at)) => {
     request = try @requests.first_where(known => known.id == id)
     :running(waiters) = request.state else return none
-    some(RunningRequest { id, cleared_at, waiter_count: waiters.size })
+    (serial, sequence) = (id.session.serial, id.sequence)
+    some(RunningRequest { serial, sequence, cleared_at, waiter_count: waiters.size })
   })
 }
 

@@ -3,7 +3,8 @@ import runonce { RunningRequest, Sequence, SessionId, Stamp }
 import ./helpers { Host, pass, stamp }
 
 fn entry(request: Stamp, cleared_at: MonotonicTime, waiter_count: Size) -> RunningRequest {
-  RunningRequest { id: request.id, cleared_at, waiter_count }
+  id = request.id
+  RunningRequest { serial: id.session.serial, sequence: id.sequence, cleared_at, waiter_count }
 }
 
 test "running requests are listed as they were cleared, with their times and waiters" {
@@ -46,7 +47,7 @@ test "the order doesn't go by the times that were given, which may tie or run ba
     entry(stamp(ann, 2), start - 2s, 0),
   ]
   for request in expected {
-    _ = host.server.begin(stamp(ann, request.id.sequence), "a", 0, request.cleared_at)
+    _ = host.server.begin(stamp(ann, request.sequence), "a", 0, request.cleared_at)
   }
 
   _ = host.commit(first.record("one"))
@@ -76,6 +77,36 @@ test "a request is listed until it ends, though an earlier record expires its se
   expect host.commit(attempt.record("paid")) == [7]
   expect host.server.running_requests().is_empty()
   expect host.ask(request, "pay 5") == "refuse expired"
+}
+
+test "an entry names its request by the session's serial and the request's number" {
+  var host = Host.new()
+  start = Clock.monotonic()
+  (ann, bob) = (host.open(), host.open())
+  pass(5s)
+  _ = host.start(stamp(bob, 7), "a")
+  pass(1s)
+  _ = host.start(stamp(ann, 3), "b")
+  expect host.ask(stamp(ann, 3), "b") == "wait"
+  expect host.server.running_requests() == [
+    RunningRequest { serial: 2, sequence: 7, cleared_at: start + 5s, waiter_count: 0 },
+    RunningRequest { serial: 1, sequence: 3, cleared_at: start + 6s, waiter_count: 1 },
+  ]
+}
+
+test "requests of two sessions that share a serial are both listed, though they look alike" {
+  var host = Host.new()
+  start = Clock.monotonic()
+  (ann, bob) = (SessionId { serial: 1, token: [1; 16] }, SessionId { serial: 1, token: [2; 16] })
+  for session in [ann, bob] { _ = host.commit(:opened(session)) }
+  pass(5s)
+  first = host.start(stamp(ann, 1), "a")
+  _ = host.start(stamp(bob, 1), "a")
+  alike = RunningRequest { serial: 1, sequence: 1, cleared_at: start + 5s, waiter_count: 0 }
+  expect host.server.running_requests() == [alike, alike]
+
+  _ = host.commit(first.record("one"))
+  expect host.server.running_requests() == [alike]
 }
 
 type SessionIndex = Int where 0 <= it < 4

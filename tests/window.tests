@@ -14,7 +14,8 @@ test "results don't pile up behind a stuck request" {
   for sequence in 2..=3 { host.run(stamp(ann, sequence), "pay 5", "paid") }
   for sequence in 4..=100_000 { expect host.ask(stamp(ann, sequence), "pay 5") == too_far }
   expect host.server.result_count(ann) == 2
-  expect host.server.running_requests().map(request => request.id) == [stuck.stamp.id]
+  expect host.server.running_requests().map(request => (request.serial, request.sequence))
+    == [(ann.serial, stuck.stamp.id.sequence)]
 }
 
 test "a client retries a refused request under its number, once earlier ones have finished" {
