@@ -2,6 +2,7 @@ import sim
 import system { FakeDisk, FakeLog }
 import tasks
 import server/scenarios { CommandResult, run_command }
+import ./first_logs { write_first_logs }
 
 const all_paid = "Paid 100, and the bank's balance is 100\n"
 
@@ -68,4 +69,12 @@ test "a deposit whose answer was lost is replayed, or left to check if its sessi
     after.pay_all(edit branch)
     expect branch.balance == 100 and after.progress.paid == 100
   }
+}
+
+test "the first release's logs finish, though the bank has the deposit that's pending"
+    with scenarios {
+  scenarios.run(main, autostart: false, () => {
+    write_first_logs(payer_count: 4, bank_count: 3)
+    expect run_command("data") == CommandResult { stdout: all_paid }
+  })
 }
