@@ -262,3 +262,33 @@ test "a session whose last save was uncertain expires, though no request follows
 
   expect branch.server.session_count() == 0
 }
+
+test "any deposit that the first release made is replayed to its retry" (amount: u32) {
+  var branch = Bank.open("data")
+  var client = Client<Deposit>.new(branch.open_session())
+  deposit = Deposit { amount }
+  stamp = client.start(deposit)
+
+  // These are what that release gave `begin`: a record whose one field is named amount.
+  contents = concat([[0x81, 0xcc, 0x39], bytes.encode(amount)])
+  :execute(attempt) =
+    branch.server.begin(stamp, contents, 1, Clock.monotonic()) else panic("it wasn't cleared")
+  _ = branch.execute(attempt, deposit)
+  expect branch.receive(2, stamp, deposit) == [(2, :balance(amount))]
+}
+
+test "a stamp is refused with a deposit that differs in any field" (
+  first: Deposit,
+  other: Deposit,
+) {
+  var branch = Bank.open("data")
+  var client = Client<Deposit>.new(branch.open_session())
+  stamp = client.start(first)
+  made = branch.receive(1, stamp, first)
+
+  // With the same amount, any other field has to tell them apart.
+  var second = copy other
+  if each(false, true) { second.amount = first.amount }
+  expect branch.receive(1, stamp, second)
+    == if second == first { made } else { [(1, :refused(:different_contents))] }
+}

@@ -19,3 +19,4 @@ change_bank() {
 change_bank 's/^pub data Deposit { amount: u32 }/pub data Deposit { amount: u32, memo: Text? = none }/'
 
 stet test demo --only "first release"
+stet test demo --only "differs in any field"
