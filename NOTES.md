@@ -45,3 +45,4 @@
 - A withdrawn start is never sent, even if its record is then applied, and that client doesn't give out its number again. A rebuilt client goes on from the highest number saved, so it may.
 - Withdrawing changes nothing if the record has been applied or withdrawn, or came from another client or a snapshot.
 - A rebuild ends at `end_rebuild`, or else at the first `start`. Until then, a gap in the numbers may be a record that's yet to be applied, so each gap costs memory and a record in a snapshot. From then on, a gap is a start that was never saved, and a start that turns up in one is ignored.
+- The demo bank takes two deposits for the same only if all their fields are equal, whichever releases made them. So it doesn't build with a new field until `Deposit.contents` names it.

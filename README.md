@@ -167,6 +167,11 @@ To change the unit or the meaning of a saved reply or request, give its type a n
 
 Records that hold only first versions need nothing, and nor do those that were saved inside a type that already said `is_saved = true`.
 
+### Keeping a request's bytes the same
+A retry can cross an upgrade, and to the server, other bytes are other contents. So a request has to give `begin` the same bytes in every release. `bytes.encode(request)` and `json.encode(request)` don't promise that: a new field or version can change them, and in bytes even a field that's none does. Do one of these:
+- **Keep the bytes.** Encode a request once, start it in a `SavingClient<List<u8>>`, send those bytes each time, and give `begin` just what arrived. The package then converts nothing, so the server has to read each older form.
+- **Keep the encoding,** as `Deposit.contents` does in [demo/bank.stet](demo/bank.stet). Write the first release's fields through a type that never changes. For a later field, add nothing while it has its default, and otherwise add its name and its value. Never leave a field out, or two different requests are taken for one. After a change of unit, write 500 cents just as $5 was written, and give a new form only to amounts that the old release couldn't hold.
+
 ## The calls
 | `Client<Request>` | What it does |
 |-|-|
@@ -216,6 +221,7 @@ Records that hold only first versions need nothing, and nor do those that were s
 - **If you replace a Server while your program runs, first make sure that none of its attempts can still save.** A saved result counts wherever it's applied, whichever Server cleared it.
 - **Use an id as the waiter, and not the connection itself.** `begin` drops the waiter unless it returns `:wait`.
 - **Treat `:expired` and `:unknown_session` as "outcome unknown".** The request may have run, so check before you send it again in a new session. A session can expire while its client is down.
+- **Treat `:different_contents` on a retry as "outcome unknown" too.** An upgrade may have changed the request's bytes after its first attempt ran, so check before you send it again under a new number.
 
 ## What's proved
 A request is *cleared* when `begin` returns `:execute`. A session's id has a *serial*, which counts the server's sessions, and a random *token*.
@@ -257,6 +263,7 @@ The laws about several calls are in proved.stet.
 - That a `Client`, a `SavingClient`, a `Server` or an `Attempt` can't be copied, nor an `Attempt` forged, nor a session's id taken from the list of running requests. test/misuse.sh checks that the compiler refuses those.
 - The bank demo, through failed writes, a full disk, crashes and power cuts: that a deposit counts once, stays once it's confirmed, and is answered when the disk works again, and that no attempt is then left running.
 - The payer demo, through kills, power cuts and failed writes: that each deposit is made once. If its session has expired, it stops and names the deposit to check.
+- That both demos go on from their first release's logs. test/memo.sh also gives deposits a new field, and checks that retries are still replayed, and other deposits refused.
 - That the three examples above print what they say. test/readme.sh runs them.
 
 The tests also compare the server and both clients with plain models, and simulate racing clients, clients that outrun a window, tasks that share a saving client, lost messages, failed saves, crashes and handlers that outlive their Server.

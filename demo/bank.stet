@@ -10,6 +10,22 @@ pub type Answer = balance(Int) | refused(Refusal) | try_again
 pub data Deposit { amount: u32 }
 pub Deposit is Bytes { is_saved = true }
 
+// A deposit as the first release had it. Saved results hold its bytes' digest, so never change it.
+data FirstDeposit is Bytes { amount: u32 }
+
+// Returns the bytes that tell a retry from another deposit, which have to be the same in every
+// release. A Deposit's own bytes change with any new field, even one that's none.
+//
+// The pattern has no `..`, so a new field doesn't build until you say here how it counts. Add
+// nothing while it has its default, and otherwise add its name and its value, as in:
+//
+//     first = bytes.encode(FirstDeposit { amount })
+//     if memo is some(text) { first + bytes.encode(("memo", text)) } else { first }
+fn Deposit.contents(self) -> List<u8> {
+  Deposit { amount } = self
+  bytes.encode(FirstDeposit { amount })
+}
+
 // One write to the log, so a crash keeps both the balance and the record, or neither.
 data Entry { balance: Int, record: Record<Int> }
 Entry is Bytes { is_saved = true }
@@ -55,7 +71,7 @@ pub fn Bank.receive(
     fail error.unavailable("the log is waiting for a repair")
   }
 
-  match @server.begin(stamp, bytes.encode(deposit), from, Clock.monotonic()) {
+  match @server.begin(stamp, deposit.contents(), from, Clock.monotonic()) {
     :execute(attempt) => {
       (answer, parked) = @execute(attempt, deposit)
       (parked + [from]).map(connection => (connection, answer))

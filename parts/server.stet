@@ -195,7 +195,8 @@ pub fn Server.open_session(edit self, random: [u8]) -> (SessionId, Record<Reply>
 }
 
 // Decides what to do with a request. `contents` has to cover all that the request means, such as
-// its method and arguments. The waiter is dropped unless the decision is `:wait`.
+// its method and arguments, and be the same bytes in each retry, even after an upgrade. The waiter
+// is dropped unless the decision is `:wait`.
 pub fn Server.begin(
   edit self,
   stamp: Stamp,

@@ -17,6 +17,35 @@ change_bank() {
 }
 
 change_bank 's/^pub data Deposit { amount: u32 }/pub data Deposit { amount: u32, memo: Text? = none }/'
+if report=$(stet check demo/bank.stet 2>&1) || ! echo "$report" | grep -q 'error: .*memo'; then
+  printf "The bank shouldn't build until it says how a memo counts:\n%s\n" "$report"
+  exit 1
+fi
+
+# Do as the comment on Deposit.contents says, with its own sample.
+change_bank 's/^  Deposit { amount } = self/  Deposit { amount, memo } = self/'
+sed -n 's|^//     |  |p' demo/bank.stet > sample
+change_bank '/^  bytes.encode(FirstDeposit { amount })$/{
+  r sample
+  d
+}'
+
+cat >> demo/payer.tests <<'END'
+
+test "the first release's pending deposit is refused with another amount, or with a memo"
+    with Fs, Disk, FileInfo, FileControl = FakeDisk.new(), Log = FakeLog.new() {
+  write_first_logs(payer_count: 4, bank_count: 3)
+  var branch = Bank.open("data/bank")
+  var payer = Payer.open("data/payer", edit branch)
+  (stamp, _) = payer.client.retry(payer.client.pending()[0]) else panic("it isn't awaited")
+  for other in [Deposit { amount: 6 }, Deposit { amount: 5, memo: "rent" }] {
+    expect branch.receive(connection, stamp, other) == [(connection, :refused(:different_contents))]
+  }
+
+  payer.pay_all(edit branch)
+  expect branch.balance == 100 and payer.progress.paid == 100
+}
+END
 
 stet test demo --only "first release"
 stet test demo --only "differs in any field"
