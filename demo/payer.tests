@@ -1,7 +1,7 @@
 import sim
 import system { FakeDisk, FakeLog }
 import tasks
-import server/scenarios { CommandResult, run_command }
+import server/scenarios { CommandResult, read_file_bytes, remove_file, run_command, write_file }
 import ./first_logs { write_first_logs }
 
 const all_paid = "Paid 100, and the bank's balance is 100\n"
@@ -76,5 +76,51 @@ test "the first release's logs finish, though the bank has the deposit that's pe
   scenarios.run(main, autostart: false, () => {
     write_first_logs(payer_count: 4, bank_count: 3)
     expect run_command("data") == CommandResult { stdout: all_paid }
+  })
+}
+
+fn expect_disagreement(paid: Int, balance: Int) {
+  complaint = "the logs disagree: the payer has paid {paid}, and the bank's balance is {balance}\n"
+  for _ in 0..2 {
+    outcome = run_command("data")
+    expect outcome.exit_code == 1 and outcome.stdout == "" and outcome.stderr.ends_with(complaint)
+  }
+}
+
+fn remove_log(name: Str) {
+  for number in 0..2 { remove_file("data/{name}/{name}.{number}") }
+}
+
+test "a payer whose log was cut short or removed pays nothing again" with scenarios {
+  scenarios.run(main, autostart: false, () => {
+    expect run_command("data").stdout == all_paid
+    if each(false, true) {
+      remove_log("payer")
+    } else {
+      log = read_file_bytes("data/payer/payer.0") else panic("there's no log")
+      write_file("data/payer/payer.0", log[..15])
+    }
+
+    expect_disagreement(paid: 0, balance: 100)
+  })
+}
+
+test "a payer whose bank lost its log doesn't report success" with scenarios {
+  scenarios.run(main, autostart: false, () => {
+    expect run_command("data").stdout == all_paid
+    remove_log("bank")
+    expect_disagreement(paid: 100, balance: 0)
+  })
+}
+
+test "a payer that lost its last finish recovers, unless it lost that start too" with scenarios {
+  scenarios.run(main, autostart: false, () => {
+    if each(false, true) {
+      write_first_logs(payer_count: 7, bank_count: 5)
+      expect_disagreement(paid: 30, balance: 100)
+    } else {
+      write_first_logs(payer_count: 8, bank_count: 5)
+      expect run_command("data") == CommandResult { stdout: all_paid }
+    }
   })
 }
