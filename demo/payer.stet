@@ -64,6 +64,8 @@ fn Payer.open(folder: Path, edit branch: Bank) -> Payer {
 // Settles what an earlier run left pending, and then makes the rest of the deposits. If it fails, a
 // save's outcome may be unknown, so run the program again and don't go on with this payer.
 fn Payer.pay_all(edit self, edit branch: Bank) {
+  claim if succeeds { branch.balance == @progress.paid }
+
   @client.end_rebuild()
   for id in @client.pending() { @settle(id, edit branch) }
   while amounts.get(@progress.started) is some(amount) {

@@ -1,3 +1,4 @@
+import runonce { Client }
 import sim
 import system { FakeDisk, FakeLog }
 import tasks
@@ -122,5 +123,38 @@ test "a payer that lost its last finish recovers, unless it lost that start too"
       write_first_logs(payer_count: 8, bank_count: 5)
       expect run_command("data") == CommandResult { stdout: all_paid }
     }
+  })
+}
+
+test "wherever each log is cut, the payer ends with 100 paid, or stops and sends nothing"
+    with scenarios {
+  set_time_limit(120s)
+  scenarios.run(main, autostart: false, () => {
+    (payer_count, bank_count) = (each(0..=9), each(0..=5))
+    write_first_logs(payer_count, bank_count)
+    paid = [0, 0, 0, 5, 5, 10, 10, 30, 30, 100][payer_count]
+    pending = [0, 0, 5, 0, 5, 0, 20, 0, 70, 0][payer_count]
+    balance = [0, 0, 5, 10, 30, 100][bank_count]
+    if balance != paid and balance != paid + pending {
+      expect_disagreement(paid, balance)
+    } else if payer_count > 0 and bank_count == 0 {
+      stderr = "error: check deposit 1 by hand: the session is unknown\n"
+      expect run_command("data") == CommandResult { exit_code: 1, stderr }
+    } else {
+      expect run_command("data") == CommandResult { stdout: all_paid }
+    }
+  })
+}
+
+test "someone else's deposit that passes for the pending one is noticed once that's made"
+    with scenarios {
+  scenarios.run(main, autostart: false, () => {
+    write_first_logs(payer_count: 4, bank_count: 2)
+    var branch = Bank.open("data/bank")
+    var stranger = Client<Deposit>.new(branch.open_session())
+    deposit = Deposit { amount: 5 }
+    _ = branch.receive(connection, stranger.start(deposit), deposit)
+    wal.ended(branch.log)
+    expect_disagreement(paid: 10, balance: 15)
   })
 }
