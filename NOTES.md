@@ -24,6 +24,7 @@
 17. Refusing a request as too far ahead changes nothing but its session's lease.
 18. After an upgrade, my saved replies and requests are converted just as my own saved data is.
 19. Nothing in the list of running requests lets anyone use a session.
+20. The payer demo never reports success unless the bank's balance is what it paid.
 
 ## Other rules
 - There's one write for each request, so contents that are lost in a crash aren't remembered, and that number may then run with other contents.
@@ -46,3 +47,4 @@
 - Withdrawing changes nothing if the record has been applied or withdrawn, or came from another client or a snapshot.
 - A rebuild ends at `end_rebuild`, or else at the first `start`. Until then, a gap in the numbers may be a record that's yet to be applied, so each gap costs memory and a record in a snapshot. From then on, a gap is a start that was never saved, and a start that turns up in one is ignored.
 - The demo bank takes two deposits for the same only if all their fields are equal, whichever releases made them. So it doesn't build with a new field until `Deposit.contents` names it.
+- The payer demo compares its logs before and after each deposit. So if someone else's deposit passes for its pending one, it makes that one, and then stops.

@@ -111,6 +111,8 @@ It prints `1 pending`, `the server runs pay 5`, `1 pending`, `pay 5: paid` and `
 
     stet build demo/payer.stet -o tmp/payer && tmp/payer tmp/payments
 
+Its bank is its own, so the balance has to be what the payer has saved as paid, or that plus its pending deposit. If it isn't, as after a log was cut short or removed, the payer sends no deposit, says `the logs disagree` with both amounts, and exits with 1. **Other losses of saved records can go unnoticed,** such as both logs losing the same deposits. The package itself notices none: a client or a server that has lost records can run a request again.
+
 ## Stopping a client from running too far ahead
 One stuck request holds back its client's acknowledgment, so the server keeps every later result. To cap that, give `Server.new` a `window` of 1 or more, which applies to each session. It isn't saved, so give it each time that you make a server.
 
@@ -244,6 +246,7 @@ A request is *cleared* when `begin` returns `:execute`. A session's id has a *se
 - **Saving clients, through crashes.** Whatever is started, finished, saved, applied or withdrawn, and wherever it crashes, a `SavingClient` never stamps two requests with one number, nor one that it has acknowledged. A saved start is unacknowledged until its finish is saved, and once it's applied it's awaited with the same contents. Once its finish is saved, and then applied or followed by a restart, it's never awaited again.
 - **A saving client's calls.** Only `apply` changes what's awaited. The lowest awaited number is the least of the awaited requests, the starts that are neither applied nor withdrawn, and one more than the highest number applied. `finish` returns a request exactly when it's awaited and has no finish under way. `withdraw` takes back just the client's own record that's neither applied nor withdrawn, and otherwise changes nothing. Another session's record is refused, and changes nothing.
 - **Rebuilding a saving client.** From records in any order and with repeats, a client awaits just the requests with a start and no finish, with their contents, and goes on from the highest number. Its snapshot rebuilds the same requests, and goes on from the highest number applied. Finished requests stay finished, and a start that was saved but not yet applied still counts if you keep its record beside the snapshot.
+- **The payer demo.** Its round of deposits only succeeds if the bank's balance is then what it has paid. That rule is checked on every call. What it prints, and that it sends nothing once the logs disagree, are only tested.
 
 The laws about several calls are in proved.stet.
 
@@ -262,7 +265,7 @@ The laws about several calls are in proved.stet.
 - `session_count`, `result_count`, the order of `pending`, the words of a refusal, and that `keep_alive` returns no record when nothing is new.
 - That a `Client`, a `SavingClient`, a `Server` or an `Attempt` can't be copied, nor an `Attempt` forged, nor a session's id taken from the list of running requests. test/misuse.sh checks that the compiler refuses those.
 - The bank demo, through failed writes, a full disk, crashes and power cuts: that a deposit counts once, stays once it's confirmed, and is answered when the disk works again, and that no attempt is then left running.
-- The payer demo, through kills, power cuts and failed writes: that each deposit is made once. If its session has expired, it stops and names the deposit to check.
+- The payer demo, through kills, power cuts and failed writes: that each deposit is made once. If its session has expired, it stops and names the deposit to check. Wherever either log is cut between entries, it ends with 100 paid or makes no deposit.
 - That both demos go on from their first release's logs. test/memo.sh also gives deposits a new field, and checks that retries are still replayed, and other deposits refused.
 - That the three examples above print what they say. test/readme.sh runs them.
 

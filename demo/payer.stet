@@ -68,7 +68,9 @@ fn Payer.pay_all(edit self, edit branch: Bank) {
 
   @client.end_rebuild()
   for id in @client.pending() { @settle(id, edit branch) }
-  while amounts.get(@progress.started) is some(amount) {
+  loop {
+    @check_balance(branch)
+    amount = amounts.get(@progress.started) else return
     (id, record) = @client.start(Deposit { amount })
     @commit(Progress { ..@progress, started: @progress.started + 1 }, record)
     @settle(id, edit branch)
@@ -77,6 +79,9 @@ fn Payer.pay_all(edit self, edit branch: Bank) {
 
 fn Payer.settle(edit self, id: RequestId, edit branch: Bank) {
   (stamp, deposit) = @client.retry(id) else panic("a saved start is awaited")
+
+  // An earlier run may have made this deposit, and stopped before it saved the finish.
+  if branch.balance != @progress.paid + deposit.amount { @check_balance(branch) }
   match branch.receive(connection, stamp, deposit) {
     [(_, :balance(_))] => {}
 
@@ -87,6 +92,16 @@ fn Payer.settle(edit self, id: RequestId, edit branch: Bank) {
 
   (_, record) = @client.finish(id) else panic("nothing else finishes a deposit")
   @commit(Progress { ..@progress, paid: @progress.paid + deposit.amount }, record)
+}
+
+// Nobody else pays into this bank, so any other balance means that a log has lost records.
+fn Payer.check_balance(self, branch: Bank) {
+  (paid, balance) = (@progress.paid, branch.balance)
+  if balance != paid {
+    fail error.conflict(
+      "the logs disagree: the payer has paid {paid}, and the bank's balance is {balance}"
+    )
+  }
 }
 
 fn Payer.commit(edit self, progress: Progress, record: ClientRecord<Deposit>) {
