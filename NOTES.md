@@ -1,8 +1,7 @@
 # Notes
 
 ## Open questions about the spec
-- Should a copy of a running or saved request be refused if its stamp is too far ahead? That happens when an early copy arrives late, or a server restarts with a smaller window. The window's ticket refuses whatever is too far ahead, but rules 1 and 2, which it doesn't name, say that such a copy replays or waits. The rules are kept, since that runs nothing and keeps no more results.
-- A program that gives no window should build as it did before, but one that matches every `Refusal` with no `else` needs an arm for `:too_far_ahead`. Is that acceptable? It comes with any new reason.
+None.
 
 ## Rules that must always hold
 1. Once my request's result has been saved, it's never cleared to run again, even after a crash. A retry gets that same result.
@@ -25,6 +24,7 @@
 18. After an upgrade, my saved replies and requests are converted just as my own saved data is.
 19. Nothing in the list of running requests lets anyone use a session.
 20. The payer demo never reports success unless the bank's balance is what it paid.
+21. A copy of a running or saved request waits or replays, even if it's too far ahead.
 
 ## Other rules
 - There's one write for each request, so contents that are lost in a crash aren't remembered, and that number may then run with other contents.
@@ -38,6 +38,7 @@
 - An abandoned request's contents are remembered until it's acknowledged, its session expires or the server restarts, and no longer.
 - An abandoned request's retry has to be inside the window, like a new request. If it isn't, the abandoned contents are still remembered.
 - A saved record counts whatever the window is. So after a restart with a smaller one, a session may keep more results than that until they're acknowledged.
+- A release may add a reason for refusal, and then a program that matches every `Refusal` needs a new arm.
 - An attempt has no time limit.
 - The list of running requests includes those that are acknowledged or whose session has expired. Its order doesn't go by the times that were given.
 - A session whose opening was never saved may cost a record in each later snapshot.
