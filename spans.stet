@@ -76,6 +76,7 @@ pub fn SpanSet.spans_up_to(self, limit: Int) -> List<Span> {
   runs = @spans()
   var kept = List<Span>()
   for at, run in runs {
+    // What's kept covers the runs so far, up to the limit.
     invariant every number: Int {
       (number <= limit and any span in runs[..at] { span.covers(number) })
         == any span in kept { span.covers(number) }

@@ -32,8 +32,5 @@ fn expiry_of<Reply: Owned>(serials: SpanSet) -> List<Record<Reply>> {
     serials.covers(serial) == any record in result { record.expires(serial) }
   }
 
-  runs = serials.spans()
-  records: List<Record<Reply>> = runs.map(span => :expired(span))
-  prove every at, span in runs { records[at] is :expired(same) and same == span }
-  records
+  serials.spans().map(span => :expired(span))
 }

@@ -506,6 +506,7 @@ pub fn Server.snapshot(self) -> List<Record<Reply>> {
 
   var records = expiry_of<Reply>(@expired)
   for at, entry in @sessions.iter() {
+    // A session's records expire nothing.
     invariant every serial: Int {
       @has_expired(serial) == any record in records { record.expires(serial) }
     }
