@@ -162,7 +162,7 @@ To change the unit or the meaning of a saved reply or request, give its type a n
 - **Say `is_saved = true` for your reply and request types,** as in `Money is Bytes, Json { is_saved = true }`, and run `stet accept` for each release. With bytes, a second version doesn't build without it.
 - **Say it too for any type of your own that you save a record inside,** as the demos' entries do. Only the outermost type counts, so inside an unmarked one, an old reply or request is taken for the current version.
 
-**Careful, if you've already saved a second or later version** in records that were written by themselves, or in a plain list, with a release of this package from before this section. Those records don't say which version they hold, so they're now read as the first, and upgraded again: 700 cents become 70,000. The same goes for those inside an unmarked type of your own, once you mark it. Carry them over before you apply any:
+**Careful, if you've already saved a second or later version** with an earlier release of this package, whose records didn't say `is_saved`. If they were written by themselves or in a plain list, they don't say which version they hold, so they're now read as the first, and upgraded again: 700 cents become 70,000. The same goes for those inside an unmarked type of your own, once you mark it. Carry them over before you apply any:
 1. Declare a copy of that version's type, with the same fields but no `version` or `upgrade`, such as `UnmarkedCents`. Do the same for any versioned type inside it.
 2. Read each record that was written with that version as a `Record<UnmarkedCents>` or a `ClientRecord<UnmarkedCents>`. That includes snapshots and backups. Nothing in a record tells you which those are, so go by the release that wrote it.
 3. If it's `:completed` or `:started`, build the same record with the value in your real type, and save that in its place. tests/upgrade.tests does this.
