@@ -1,30 +1,20 @@
 # Notes
 
-## Open questions about the spec
-None.
-
 ## Rules that must always hold
 1. Once my request's result has been saved, it's never cleared to run again, even after a crash. A retry gets that same result.
-2. While my request is running, its duplicates wait, and each is handed back exactly once when the attempt ends.
+2. While my request is running, its duplicates wait, and each is handed back exactly once when the attempt ends. Abandoning an attempt never ends any attempt but that one.
 3. If I repeat a number with different contents, I'm refused, and never get the other request's result.
-4. My result is kept until I acknowledge it or my session expires.
-5. Once my result has been discarded, my retries of it are refused for good.
-6. My client never uses a number twice, and never acknowledges a request that it still awaits.
-7. No other client shares my session, and none can use it without all 16 random bytes of its token.
-8. A record that one release saved means the same to every later release. The one exception is an old record that doesn't say which version of my reply or request it holds, which is read as the first.
-9. The list of running requests shows exactly those that are running.
-10. Abandoning an attempt never ends any attempt but that one.
-11. My session is never named for expiry while one of my requests is running, nor for a whole lease after it ends.
-12. Through any crashes, my saving client never stamps two requests with one number, and never stamps a request that it has already acknowledged.
-13. Once a request's start is saved, it stays awaited and unacknowledged, with the same contents, until its finish is saved. It's never awaited again after that.
-14. Once I've finished a request, finishing it again returns nothing, unless I withdraw that very finish or restart without having saved it.
-15. Neither my saving client's memory nor its snapshot grows with the number of finished requests, even behind a stuck one.
-16. A request that's too far ahead is never cleared to run.
-17. Refusing a request as too far ahead changes nothing but its session's lease.
-18. After an upgrade, my saved replies and requests are converted just as my own saved data is.
-19. Nothing in the list of running requests lets anyone use a session.
-20. The payer demo never reports success unless the bank's balance is what it paid.
-21. A copy of a running or saved request waits or replays, even if it's too far ahead.
+4. My result is kept until I acknowledge it or my session expires. Once it has been discarded, my retries of it are refused for good.
+5. My session is never named for expiry while one of my requests is running, nor for a whole lease after it ends.
+6. No other client shares my session, and none can use it without all 16 random bytes of its token.
+7. A request that's too far ahead is never cleared to run, and refusing it for that changes nothing but its session's lease. A copy of a running or saved request still waits or replays.
+8. The list of running requests shows exactly those that are running, and nothing in it lets anyone use a session.
+9. A record that one release saved means the same to every later release, which converts my replies and requests just as it does my own saved data. The one exception is an old record that doesn't say which version of my reply or request it holds, which is read as the first.
+10. My client never stamps two requests with one number, never acknowledges a request that it still awaits, and never stamps one that it has already acknowledged. A saving client keeps to this through any crashes.
+11. Once my saving client's start of a request is saved, the request stays awaited and unacknowledged, with the same contents, until its finish is saved. It's never awaited again after that.
+12. Once I've finished a request, finishing it again returns nothing, unless I withdraw that very finish or restart without having saved it.
+13. Neither my saving client's memory nor its snapshot grows with the number of finished requests, even behind a stuck one.
+14. The payer demo never reports success unless the bank's balance is what it paid.
 
 ## Other rules
 - There's one write for each request, so contents that are lost in a crash aren't remembered, and that number may then run with other contents.
