@@ -7,6 +7,12 @@ import ./first_logs { write_first_logs }
 
 const all_paid = "Paid 100, and the bank's balance is 100\n"
 
+test "with no folder, the payer says how to run it" with scenarios {
+  scenarios.run(main, autostart: false, () => {
+    expect run_command("") == CommandResult { exit_code: 2, stderr: "usage: payer FOLDER\n" }
+  })
+}
+
 test "running the payer again pays nothing more" with scenarios {
   scenarios.run(main, autostart: false, () => {
     first = run_command("data")  // This one also logs that it made each log.

@@ -1,4 +1,4 @@
-import runonce { Acknowledgment }
+import runonce { Acknowledgment, Client }
 import ./helpers { Host, stamp }
 
 test "a stamp discards just the results below its lowest awaited number" {
@@ -50,5 +50,35 @@ test "the largest number works like any other" {
   host.run(last, "z", "last")
   expect host.ask(last, "z") == "replay last"
   expect host.ask(stamp(ann, Int.max_value() - 1), "y") == "refuse acknowledged"
+  expect host.server.result_count(ann) == 1
+}
+
+test "the acknowledgment in a copy that waits or replays is ignored" {
+  var host = Host.new()
+  ann = host.open()
+  host.run(stamp(ann, 1, 1), "pay 5", "one")
+  attempt = host.start(stamp(ann, 2, 1), "pay 5")
+  expect host.ask(stamp(ann, 2, 2), "pay 5", waiter: 7) == "wait"
+  expect host.commit(attempt.record("two")) == [7]
+  expect host.ask(stamp(ann, 2, 2), "pay 5") == "replay two"
+  expect host.ask(stamp(ann, 1, 1), "pay 5") == "replay one"
+  expect host.server.result_count(ann) == 2
+}
+
+test "a request that its client gave up on may still run, until that's acknowledged" {
+  var host = Host.new()
+  ann = host.open()
+  var client = Client<Text>.new(ann)
+  late = client.start("pay 5")
+  _ = client.finish(late.id)
+  next = client.start("pay 6")
+  expect late == stamp(ann, 1, 1) and next == stamp(ann, 2, 2)
+
+  results = [
+    host.start(next, "pay 6").record<Text>("two"),
+    host.start(late, "pay 5").record<Text>("one"),
+  ]
+  for at in each([0, 1], [1, 0]) { _ = host.commit(results[at]) }
+  expect host.ask(late, "pay 5") == "refuse acknowledged"
   expect host.server.result_count(ann) == 1
 }

@@ -82,3 +82,15 @@ test "an attempt that outlasts its session hands back its waiters, and doesn't r
   if each(false, true) { host.crash() }
   expect host.ask(request, "a") == "refuse expired"
 }
+
+test "a session that has lapsed can be renewed, if it hasn't been named for expiry" {
+  var host = Host.new()
+  ann = host.open()
+  pass(150s)
+  nothing_new = Acknowledgment { session: ann, lowest_awaited: 1 }
+  expect host.server.keep_alive(nothing_new, Clock.monotonic()) is none
+  pass(99s)
+  expect host.named_for_expiry().is_empty()
+  pass(1s)
+  expect host.named_for_expiry() == [ann.serial]
+}

@@ -1,5 +1,5 @@
 import random
-import runonce { SessionId }
+import runonce { SessionId, Span }
 import ./helpers { Host, lease, pass, stamp }
 
 // Returns a session that has expired, one that has results and one that has never been used.
@@ -63,4 +63,33 @@ test "a thousand expired sessions leave one record" {
   expect host.disk.size == 1
   host.crash()
   expect host.open().serial == 1001
+}
+
+test "a restart forgets an abandoned request's contents" {
+  var host = Host.new()
+  request = stamp(host.open(), 1)
+  attempt = host.start(request, "pay 5")
+  _ = host.abandon(attempt)
+  expect host.ask(request, "pay 500") == "refuse different_contents"
+
+  if each(false, true) { host.compact() }
+  host.crash()
+  expect host.ask(request, "pay 500") == "execute"
+}
+
+test "a session whose opening was never saved splits a run of expired ones, and stays unknown" {
+  var host = Host.new()
+  _ = host.open()
+  (unsaved, _) = host.server.open_session(Random.bytes(16))
+  third = host.open()
+  pass(lease)
+  host.sweep()
+  expect host.server.snapshot()
+    == [:expired(Span { first: 1, last: 1 }), :expired(Span { first: 3, last: 3 })]
+
+  host.compact()
+  host.crash()
+  expect host.ask(stamp(unsaved, 1), "pay 5") == "refuse unknown_session"
+  expect host.ask(stamp(third, 1), "pay 5") == "refuse expired"
+  expect host.open().serial == 4
 }

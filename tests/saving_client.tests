@@ -304,3 +304,34 @@ test "ending a rebuild again doesn't lose a start that's being saved" {
   app.save(first)
   expect app.pending() == [1, 2]
 }
+
+test "a start that's neither applied nor withdrawn holds later requests outside the window" {
+  var host = Host.new(window: 3)
+  var app = App.new(host.open())
+  forgotten = app.start()
+  for _ in 2..=4 { _ = app.start_saved() }
+  expect app.pending() == [2, 3, 4] and app.stamp(4).lowest_awaited == 1
+  expect host.ask(app.stamp(4), "pay 5") == "refuse too_far_ahead"
+
+  app.client.withdraw(forgotten)
+  expect app.stamp(4).lowest_awaited == 2
+  expect host.ask(app.stamp(4), "pay 5") == "execute"
+}
+
+test "a start that turns up in a gap only counts until the rebuild ends" {
+  var before = App.new(session_1)
+  for _ in 1..=2 { _ = before.start_saved() }
+  starts = before.saved()
+
+  var after = rebuilt(session_1, [starts[1]])
+  has_ended = each(false, true)
+  if has_ended { after.client.end_rebuild() }
+  after.save(starts[0])
+  if has_ended {
+    expect after.pending() == [2] and after.lowest_awaited() == 2
+  } else {
+    expect after.pending() == [1, 2] and after.lowest_awaited() == 1
+  }
+
+  expect after.start_saved() == 3
+}
