@@ -248,7 +248,7 @@ A request is *cleared* when `begin` returns `:execute`. A session's id has a *se
 - **Rebuilding a saving client.** From records in any order and with repeats, a client awaits just the requests with a start and no finish, with their contents, and goes on from the highest number. Its snapshot rebuilds the same requests, and goes on from the highest number applied. Finished requests stay finished, and a start that was saved but not yet applied still counts if you keep its record beside the snapshot.
 - **The payer demo.** Its round of deposits only succeeds if the bank's balance is then what it has paid. That rule is checked on every call. What it prints, and that it sends nothing once the logs disagree, are only tested.
 
-The laws about several calls are in proved.stet.
+The laws about several calls are in laws/.
 
 ### Where the proofs stop
 - They cover calls that return, and are checked for the types used here, such as `Server<Text, Int>`.

@@ -6,7 +6,7 @@ set -eu
 work=$(mktemp -d)
 trap 'rm -r "$work"' EXIT
 mkdir -p "$work/runonce" "$work/app/src"
-cp -R ./*.stet parts "$work/runonce"
+cp -R ./*.stet laws parts "$work/runonce"
 cp package.stet "$work/app"
 cd "$work/app"
 
