@@ -21,8 +21,27 @@ spec fn Call.abandons(self, server: Server<Text, Int>, id: RequestId) -> Bool {
   self is :abandon(attempt, _) and attempt.stamp.id == id and server.is_running(attempt)
 }
 
-// A request whose result has been applied is never cleared again, whatever calls follow.
+// Makes a call, and returns the request that it cleared, if any.
+fn make_call(edit server: Server<Text, Int>, take call: Call) -> RequestId? {
+  match take call {
+    :open_session(random) => _ = server.open_session(random)
+    :begin(stamp, contents, waiter, now) => {
+      decision = server.begin(stamp, contents, waiter, now)
+      if decision is :execute(attempt) { return attempt.stamp.id }
+    }
+    :keep_alive(acknowledgment, now) => _ = server.keep_alive(acknowledgment, now) catch _ {
+      return none
+    }
+    :apply(record, now) => _ = server.apply(record, now)
+    :abandon(attempt, now) => _ = server.abandon(attempt, now)
+  }
+
+  none
+}
+
+// Whether any of the calls clears a request.
 pub fn is_cleared(edit server: Server<Text, Int>, take calls: List<Call>, id: RequestId) -> Bool {
+  // A request that has a result, or is closed, is never cleared again.
   claim if (old server).is_settled(id) { not result }
 
   // A running request can't be cleared again unless its own attempt is abandoned, so it gets at
@@ -32,26 +51,8 @@ pub fn is_cleared(edit server: Server<Text, Int>, take calls: List<Call>, id: Re
     not result
   }
 
-  // A result is kept, unchanged, until one of the calls closes its request.
-  claim server.is_closed(id)
-    == ((old server).is_closed(id) or any call in old calls { call.closes(id) })
-  claim if (old server).outcome(id) is not none and not server.is_closed(id) {
-    identical(server.outcome(id), (old server).outcome(id))
-  }
-
-  claim if (old server).is_settled(id) and (old server).running_digest(id) is none {
-    server.running_digest(id) is none
-  }
-
-  claim keeps_lease(old server, server, id.session)
-  claim if has_closed_behind(old server, id)
-      and every call in old calls { call.is_inside(server.window) } {
-    has_closed_behind(server, id)
-  }
-
   var was_cleared = false
   for at, call in take calls {
-    invariant keeps_lease(old server, server, id.session)
     invariant if (old server).running_digest(id) is not none
         and every earlier in (old calls)[..at] { not earlier.abandons(old server, id) } {
       (server.attempt_number(id) == (old server).attempt_number(id) or server.is_settled(id))
@@ -59,24 +60,54 @@ pub fn is_cleared(edit server: Server<Text, Int>, take calls: List<Call>, id: Re
     }
 
     invariant if (old server).is_settled(id) { server.is_settled(id) and not was_cleared }
-    invariant server.is_closed(id)
-      == ((old server).is_closed(id) or any earlier in (old calls)[..at] { earlier.closes(id) })
 
-    match take call {
-      :open_session(random) => _ = server.open_session(random)
-      :begin(stamp, contents, waiter, now) => {
-        decision = server.begin(stamp, contents, waiter, now)
-        if decision is :execute(attempt) and attempt.stamp.id == id { was_cleared = true }
-      }
-      :keep_alive(acknowledgment, now) => _ = server.keep_alive(acknowledgment, now) catch _ {
-        continue
-      }
-      :apply(record, now) => _ = server.apply(record, now)
-      :abandon(attempt, now) => _ = server.abandon(attempt, now)
-    }
+    if make_call(edit server, call) == id { was_cleared = true }
   }
 
   was_cleared
+}
+
+// Makes the calls. Its claims are what any run of them preserves, which other laws build on.
+pub fn make_calls(edit server: Server<Text, Int>, take calls: List<Call>) {
+  // A result is kept, unchanged, until one of the calls closes its request.
+  claim every id: RequestId {
+    server.is_closed(id)
+      == ((old server).is_closed(id) or any call in old calls { call.closes(id) })
+  }
+
+  claim every id: RequestId {
+    if (old server).outcome(id) is not none and not server.is_closed(id) {
+      identical(server.outcome(id), (old server).outcome(id))
+    }
+  }
+
+  // A request that has a result, or is closed, never starts running.
+  claim every id: RequestId {
+    if (old server).is_settled(id) and (old server).running_digest(id) is none {
+      server.running_digest(id) is none
+    }
+  }
+
+  // No lease is shortened, and no expired session comes back.
+  claim every id: SessionId { keeps_lease(old server, server, id) }
+
+  // Results that are saved inside the window close the requests that they leave behind it.
+  claim every id: RequestId {
+    if has_closed_behind(old server, id)
+        and every call in old calls { call.is_inside(server.window) } {
+      has_closed_behind(server, id)
+    }
+  }
+
+  for at, call in take calls {
+    invariant every id: SessionId { keeps_lease(old server, server, id) }
+    invariant every id: RequestId {
+      server.is_closed(id)
+        == ((old server).is_closed(id) or any earlier in (old calls)[..at] { earlier.closes(id) })
+    }
+
+    _ = make_call(edit server, call)
+  }
 }
 
 // Whether an expired session is still expired, and an open one has expired or lost none of its
@@ -124,14 +155,13 @@ pub fn expiry_after_ending(
     every record in result { not record.closes(old attempt.stamp.id) }
   }
 
-  id = attempt.stamp.id
   _ = if reply is some(text) {
     server.apply(attempt.record(text), now)
   } else {
     server.abandon(attempt, now)
   }
 
-  _ = is_cleared(edit server, calls, id)
+  make_calls(edit server, calls)
   server.expiry_records(later)
 }
 

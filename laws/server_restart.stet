@@ -82,7 +82,7 @@ pub fn retry_after_restart(
   claim if was_closed or (is_saved and is_closed) { result is :refuse(_) }
 
   var server = restart(lease, random, window, saved, now)
-  _ = is_cleared(edit server, calls, stamp.id)
+  make_calls(edit server, calls)
   server.begin(stamp, contents, 0, later)
 }
 
@@ -150,22 +150,24 @@ pub fn serve_with_window(
   saved: [Record<Text>],
   now: MonotonicTime,
   take calls: List<Call>,
-  id: RequestId,
 ) -> Server<Text, Int> {
   require lease > 0s, window >= 1
   spec are_inside = (every record in saved { is_inside(record, window) })
     and every call in old calls { call.is_inside(window) }
 
-  claim if are_inside and result.outcome(id) is not none {
+  claim every id: RequestId {
     every other: RequestId {
-      if other.session == id.session and result.outcome(other) is not none {
+      if are_inside
+          and other.session == id.session
+          and result.outcome(id) is not none
+          and result.outcome(other) is not none {
         id.sequence - other.sequence < window
       }
     }
   }
 
   var server = restart(lease, random, window, saved, now)
-  _ = is_cleared(edit server, calls, id)
+  make_calls(edit server, calls)
   server
 }
 
