@@ -1,25 +1,21 @@
 // Laws about a server that's rebuilt from its records.
 part of proved
 
+// Anything that `Server.new` accepts. No record holds these, so a restart may change them.
+pub data Settings { lease: Duration, random: [u8; 16], window: Int? }
+  where lease > 0s and if window is some(size) { size >= 1 }
+
 // A restarted server knows just what its records say, whatever their order, however often each is
 // repeated, and whatever its window.
-pub fn restart(
-  lease: Duration,
-  random: [u8; 16],
-  window: Int?,
-  saved: [Record<Text>],
-  now: MonotonicTime,
-) -> Server<Text, Int> {
-  require lease > 0s
-  require if window is some(size) { size >= 1 }
-  claim is_rebuilt_from(result, saved) and result.window == window
+pub fn restart(settings: Settings, saved: [Record<Text>], now: MonotonicTime) -> Server<Text, Int> {
+  claim is_rebuilt_from(result, saved) and result.window == settings.window
 
   // Each session gets a whole lease.
-  claim result.lease == lease and every id: SessionId {
+  claim result.lease == settings.lease and every id: SessionId {
     if result.is_open(id) { result.renewed_at(id) == now }
   }
 
-  var server = Server<Text, Int>.new(lease, random, window)
+  var server = Server<Text, Int>.new(settings.lease, settings.random, settings.window)
   for at, record in saved {
     invariant is_rebuilt_from(server, saved[..at])
 
@@ -55,9 +51,7 @@ pub spec fn is_rebuilt_from(server: Server<Text, Int>, saved: [Record<Text>]) ->
 // After a restart and any calls, a saved request's retry gets its result, and other contents are
 // refused, until a record closes it. From then on, every retry is refused.
 pub fn retry_after_restart(
-  lease: Duration,
-  random: [u8; 16],
-  window: Int?,
+  settings: Settings,
   saved: [Record<Text>],
   now: MonotonicTime,
   take calls: List<Call>,
@@ -65,8 +59,6 @@ pub fn retry_after_restart(
   contents: [u8],
   later: MonotonicTime,
 ) -> Decision<Text> {
-  require lease > 0s
-  require if window is some(size) { size >= 1 }
   spec id = stamp.id
   spec given = sha256.sha256(contents)
   spec is_saved = any record in saved { record.outcome(id) is not none }
@@ -81,7 +73,7 @@ pub fn retry_after_restart(
 
   claim if was_closed or (is_saved and is_closed) { result is :refuse(_) }
 
-  var server = restart(lease, random, window, saved, now)
+  var server = restart(settings, saved, now)
   make_calls(edit server, calls)
   server.begin(stamp, contents, 0, later)
 }
@@ -102,86 +94,74 @@ pub spec fn answers(
 // A restart doesn't turn new work away: if the records leave a request's session open, and say
 // nothing of the request, it's cleared unless it's too far ahead.
 pub fn first_try_after_restart(
-  lease: Duration,
-  random: [u8; 16],
-  window: Int?,
+  settings: Settings,
   saved: [Record<Text>],
   now: MonotonicTime,
   stamp: Stamp,
   contents: [u8],
   later: MonotonicTime,
 ) -> Decision<Text> {
-  require lease > 0s
-  require if window is some(size) { size >= 1 }
   claim (result is :execute(_))
     == ((any record in saved { record.opens(stamp.id.session) })
       and (every record in saved { not record.settles(stamp.id) })
-      and not stamp.is_too_far_ahead(window))
+      and not stamp.is_too_far_ahead(settings.window))
 
-  var server = restart(lease, random, window, saved, now)
+  var server = restart(settings, saved, now)
   server.begin(stamp, contents, 0, later)
 }
 
 // A request whose result is among the saved records is never cleared again, whatever else was
 // saved, in whatever order, and whatever happens after the restart.
 pub fn is_cleared_after_restart(
-  lease: Duration,
-  random: [u8; 16],
-  window: Int?,
+  settings: Settings,
   saved: [Record<Text>],
   now: MonotonicTime,
   take calls: List<Call>,
   id: RequestId,
 ) -> Bool {
-  require lease > 0s
-  require if window is some(size) { size >= 1 }
   claim if any record in saved { record.settles(id) } { not result }
 
-  var server = restart(lease, random, window, saved, now)
+  var server = restart(settings, saved, now)
   is_cleared(edit server, calls, id)
 }
 
 // Results don't pile up. So long as each saved result's stamp is inside the window, as that of any
 // request that it clears is, no two results that a session keeps are a window or more apart.
 pub fn serve_with_window(
-  lease: Duration,
-  random: [u8; 16],
-  window: Int,
+  settings: Settings,
   saved: [Record<Text>],
   now: MonotonicTime,
   take calls: List<Call>,
 ) -> Server<Text, Int> {
-  require lease > 0s, window >= 1
-  spec are_inside = (every record in saved { is_inside(record, window) })
-    and every call in old calls { call.is_inside(window) }
+  spec are_inside = (every record in saved { is_inside(record, settings.window) })
+    and every call in old calls { call.is_inside(settings.window) }
 
   claim every id: RequestId {
     every other: RequestId {
       if are_inside
+          and settings.window is some(size)
           and other.session == id.session
           and result.outcome(id) is not none
           and result.outcome(other) is not none {
-        id.sequence - other.sequence < window
+        id.sequence - other.sequence < size
       }
     }
   }
 
-  var server = restart(lease, random, window, saved, now)
+  var server = restart(settings, saved, now)
   make_calls(edit server, calls)
   server
 }
 
 // A snapshot rebuilds a server that has the same results, has closed the same requests, and has the
-// same sessions open and expired.
+// same sessions open and expired, whatever its settings.
 pub fn from_snapshot(
   original: Server<Text, Int>,
-  random: [u8; 16],
-  window: Int?,
+  settings: Settings,
   now: MonotonicTime,
 ) -> Server<Text, Int> {
-  require if window is some(size) { size >= 1 }
   claim result.has_same_results(original)
   claim result.has_same_sessions(original)
 
-  restart(original.lease, random, window, original.snapshot(), now)
+  restart(settings, original.snapshot(), now)
 }
