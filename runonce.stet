@@ -7,7 +7,8 @@
 
 pub module
 
-part parts/stamps, parts/client, parts/records, parts/server, parts/session, parts/terms
+part parts/stamps, parts/client
+part parts/decisions, parts/records, parts/server, parts/session, parts/server_terms
 part parts/saving_client, parts/client_records
 
 import bytes { Bytes }
