@@ -5,5 +5,5 @@ part laws/server, laws/server_restart, laws/saving_client
 import sha256
 import ./runonce {
   Acknowledgment, Attempt, ClientRecord, Decision, Outcome, Record, RequestId, SavingClient,
-  Sequence, Server, SessionId, Stamp,
+  Sequence, Server, SessionId, Stamp, Token,
 }

@@ -5,7 +5,7 @@ part of proved
 // each is repeated, and whichever other sessions' records lie among them.
 pub fn restart_client(
   session: SessionId,
-  random: [u8; 16],
+  random: Token,
   saved: [ClientRecord<Text>],
 ) -> SavingClient<Text> {
   claim result.session == session and is_client_of(result, saved)
@@ -51,7 +51,7 @@ pub spec fn is_finished_in(saved: [ClientRecord<Text>], id: RequestId) -> Bool {
 // A snapshot rebuilds a client that awaits the same requests, with the same contents, and goes on
 // from the highest number applied. It remembers each closed number up to that, so an old start
 // changes nothing, and it closes no other, so a start that wasn't applied yet still counts.
-pub fn client_from_snapshot(original: SavingClient<Text>, random: [u8; 16]) -> SavingClient<Text> {
+pub fn client_from_snapshot(original: SavingClient<Text>, random: Token) -> SavingClient<Text> {
   claim every id: RequestId { result.request(id) == original.request(id) }
   claim result.last_number() == original.highest_number()
   claim every id: RequestId {
@@ -145,7 +145,7 @@ pub spec fn is_known_to(client: SavingClient<Text>, record: ClientRecord<Text>) 
     }
 }
 
-pub fn Life.new(session: SessionId, random: [u8; 16]) -> Life {
+pub fn Life.new(session: SessionId, random: Token) -> Life {
   client = SavingClient<Text>.new(session, random)
   Life { client, unsaved: [], saved: [], stamped: [], acknowledged: 1 }
 }
@@ -188,7 +188,7 @@ pub fn Life.keep_alive(edit self) {
 
 // What wasn't saved never lands. The records are all applied, in the order that they were saved,
 // though `restart_client` shows that their order doesn't matter.
-pub fn Life.crash(edit self, random: [u8; 16]) {
+pub fn Life.crash(edit self, random: Token) {
   claim every id: RequestId {
     if is_finished_in(@saved, id) { @client.request(id) is none }
   }

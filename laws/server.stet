@@ -3,7 +3,7 @@ part of proved
 
 // Every call that can change a server.
 pub unique type Call =
-  | open_session([u8; 16])
+  | open_session(Token)
   | begin(Stamp, List<u8>, Int, MonotonicTime)
   | keep_alive(Acknowledgment, MonotonicTime)
   | apply(Record<Text>, MonotonicTime)

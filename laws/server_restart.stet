@@ -2,7 +2,7 @@
 part of proved
 
 // Anything that `Server.new` accepts. No record holds these, so a restart may change them.
-pub data Settings { lease: Duration, random: [u8; 16], window: Int? }
+pub data Settings { lease: Duration, random: Token, window: Int? }
   where lease > 0s and if window is some(size) { size >= 1 }
 
 // A restarted server knows just what its records say, whatever their order, however often each is

@@ -14,7 +14,7 @@ pub type ClientChange<Request: Owned> =
   | finished(Span)  // No request with one of these numbers is ever awaited again.
 
 // Which client made a start or a finish, by its random bytes, and which of its records that was.
-pub data Origin { client: [u8; 16], number: Int }
+pub data Origin { client: Token, number: Int }
 
 // With `is_saved`, a record says which version of a request it holds, so an old one is upgraded.
 pub ClientRecord<Request: Owned + Bytes<For>> is Bytes { is_saved = true }

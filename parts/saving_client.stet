@@ -374,7 +374,7 @@ pub spec fn SavingClient.has_ended_rebuild(self, before: SavingClient<Request>) 
 }
 
 // The random bytes that a client was made from.
-pub spec fn SavingClient.identity(self) -> [u8; 16] { @token }
+pub spec fn SavingClient.identity(self) -> Token { @token }
 
 pub spec fn SavingClient.has_made(self, record: ClientRecord<Request>) -> Bool {
   record.origin is some(origin) and origin.client == @token and origin.number <= @last_record

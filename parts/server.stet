@@ -77,8 +77,6 @@ pub unique type Server<Reply: Owned + Copy, Waiter: Owned> {
     }
   }
 
-type Token = [u8; 16]
-
 type Running<Waiter: Owned> {
   attempt_number: Int,
   cleared_at: MonotonicTime,
@@ -609,12 +607,4 @@ fn Server.release(edit self, id: RequestId) -> List<Waiter> {
   running = @running.swap_remove(id) else return []
   if edit @sessions.get(id.session) is some(session) { session.running_count -= 1 }
   running.parked
-}
-
-fn token_of(random: [u8]) -> Token {
-  proved require random.size == 16
-
-  var token: Token = [0; 16]
-  for at, byte in random { token[at] = byte }
-  token
 }

@@ -82,7 +82,7 @@ pub spec fn Server.has_lapsed(self, serial: Int, now: MonotonicTime) -> Bool {
 }
 
 // The random bytes that a server was made from.
-pub spec fn Server.identity(self) -> [u8; 16] { @token }
+pub spec fn Server.identity(self) -> Token { @token }
 
 // Whether an attempt bears this server's token, and a number that it has already given out.
 pub spec fn Server.has_cleared(self, attempt: Attempt) -> Bool {
