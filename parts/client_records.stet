@@ -13,8 +13,13 @@ pub type ClientChange<Request: Owned> =
   | started(Sequence, Request)
   | finished(Span)  // No request with one of these numbers is ever awaited again.
 
-// Which client made a start or a finish, by its random bytes, and which of its records that was.
-pub data Origin { client: Token, number: Int }
+// Counts the records that one client has made, from 1. It has nothing to do with a request's
+// number.
+pub type RecordCount = Int
+
+// Which client made a start or a finish, and which of its records that was. Saved records hold the
+// field's name `number`, so it can't change. Elsewhere in a client, a number is a `Sequence`.
+pub data Origin { client: Token, number: RecordCount }
 
 // With `is_saved`, a record says which version of a request it holds, so an old one is upgraded.
 pub ClientRecord<Request: Owned + Bytes<For>> is Bytes { is_saved = true }

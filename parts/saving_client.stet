@@ -8,34 +8,34 @@ pub unique type SavingClient<Request: Owned + Copy> {
   pub readonly session: SessionId,
   token: Token,  // Tells this client's records from those of one with the same records and calls.
   is_rebuilding: Bool,
-  last_record: Int where it >= 0,
-  last_sequence: Int where it >= 0,  // The highest number that was handed out or applied.
-  highest_applied: Int where it >= 0,
+  record_count: RecordCount where it >= 0,
+  last_number: Int where it >= 0,     // The highest request number that was handed out or applied.
+  highest_number: Int where it >= 0,  // The highest that was applied.
   awaited: SortedMap<Sequence, Request>,
 
-  // The starts and finishes that are neither applied nor withdrawn, each with its record's number.
-  starting: SortedMap<Sequence, Int>,
-  finishing: SortedMap<Sequence, Int>,
+  // The starts and finishes that are neither applied nor withdrawn, each with its record's count.
+  starting: SortedMap<Sequence, RecordCount>,
+  finishing: SortedMap<Sequence, RecordCount>,
 
   // Numbers that this client will never await, even if it's given an old start for one.
   closed: SpanSet,
 }
   claim @starting.is_valid() and @awaited.is_valid() and @finishing.is_valid()
-  claim @highest_applied <= @last_sequence
+  claim @highest_number <= @last_number
   claim if @is_rebuilding {
-    @highest_applied == @last_sequence
+    @highest_number == @last_number
       and every number: Sequence { @starting.value_of(number) is none }
   }
-  claim @highest_applied == 0
-    or @closed.covers(@highest_applied)
-    or @awaited.value_of(@highest_applied) is not none
-  claim every entry in @starting.entries() { entry.key <= @last_sequence }
-  claim every entry in @awaited.entries() { entry.key <= @highest_applied }
+  claim @highest_number == 0
+    or @closed.covers(@highest_number)
+    or @awaited.value_of(@highest_number) is not none
+  claim every entry in @starting.entries() { entry.key <= @last_number }
+  claim every entry in @awaited.entries() { entry.key <= @highest_number }
   claim every entry in @starting.entries() { @awaited.value_of(entry.key) is none }
   claim every entry in @finishing.entries() { @awaited.value_of(entry.key) is not none }
   claim every number: Sequence {
     if @closed.covers(number) {
-      number <= @last_sequence
+      number <= @last_number
         and @awaited.value_of(number) is none
         and @starting.value_of(number) is none
     }
@@ -51,8 +51,8 @@ pub unique type SavingClient<Request: Owned + Copy> {
     @is_being_rebuilt() == (old self).is_being_rebuilt()
   }
 
-  // No record's number is freed for another.
-  claim every method { @token == old @token and @last_record >= old @last_record }
+  // No record's count is freed for another.
+  claim every method { @token == old @token and @record_count >= old @record_count }
 
 // Each client needs 16 fresh random bytes, such as `Random.bytes(16)`, by which it knows its own
 // records. After a restart, `apply` every saved record of the session before you call anything
@@ -70,9 +70,9 @@ pub fn SavingClient.new(session: SessionId, random: [u8]) -> SavingClient<Reques
     session,
     token: token_of(random),
     is_rebuilding: true,
-    last_record: 0,
-    last_sequence: 0,
-    highest_applied: 0,
+    record_count: 0,
+    last_number: 0,
+    highest_number: 0,
     awaited: SortedMap.new(),
     starting: SortedMap.new(),
     finishing: SortedMap.new(),
@@ -89,7 +89,7 @@ pub fn SavingClient.end_rebuild(edit self) {
 
   if not @is_rebuilding { return }
   @is_rebuilding = false
-  close_gaps(edit @closed, @awaited, @highest_applied)
+  close_gaps(edit @closed, @awaited, @highest_number)
 }
 
 // Numbers a new request, and returns its id and the record to save with your own changes. Once
@@ -107,10 +107,10 @@ pub fn SavingClient.start(edit self, take request: Request) -> (RequestId, Clien
   claim @has_ended_rebuild(old self)
 
   @end_rebuild()
-  @last_sequence += 1
-  sequence: Sequence = @last_sequence
+  @last_number += 1
+  sequence: Sequence = @last_number
   record = @record(:started(sequence, request))
-  _ = @starting.put(sequence, @last_record)
+  _ = @starting.put(sequence, @record_count)
   (RequestId { session: @session, sequence }, record)
 }
 
@@ -140,7 +140,7 @@ pub fn SavingClient.finish(edit self, id: RequestId) -> (Request, ClientRecord<R
   if id.session != @session or @finishing.has(id.sequence) { return none }
   request = try @awaited.get(id.sequence)
   record = @record(:finished(Span { first: id.sequence, last: id.sequence }))
-  _ = @finishing.put(id.sequence, @last_record)
+  _ = @finishing.put(id.sequence, @record_count)
   (request, record)
 }
 
@@ -188,8 +188,8 @@ pub fn SavingClient.apply(edit self, take record: ClientRecord<Request>) fails O
     }
   }
 
-  @last_sequence = max(@last_sequence, highest)
-  @highest_applied = max(@highest_applied, highest)
+  @last_number = max(@last_number, highest)
+  @highest_number = max(@highest_number, highest)
 }
 
 // Takes back a start or a finish whose record certainly wasn't saved. A withdrawn start is never
@@ -288,13 +288,13 @@ pub fn SavingClient.snapshot(self) -> List<ClientRecord<Request>> {
   }
 
   // A withdrawn number above the highest applied is left out, since a restart may give it out.
-  finishes_of<Request>(@session, @closed.spans_up_to(@highest_applied))
+  finishes_of<Request>(@session, @closed.spans_up_to(@highest_number))
     + starts_of(@session, @awaited)
 }
 
 fn SavingClient.record(edit self, take change: ClientChange<Request>) -> ClientRecord<Request> {
-  @last_record += 1
-  origin = Origin { client: @token, number: @last_record }
+  @record_count += 1
+  origin = Origin { client: @token, number: @record_count }
   ClientRecord { session: @session, change, origin }
 }
 
@@ -302,7 +302,7 @@ fn SavingClient.record(edit self, take change: ClientChange<Request>) -> ClientR
 fn SavingClient.lowest_awaited(self) -> Sequence {
   claim @is_lowest_awaited(result)
 
-  lowest: Sequence = @awaited.first()?.key else (@highest_applied + 1)
+  lowest: Sequence = @awaited.first()?.key else (@highest_number + 1)
   min(lowest, @starting.first()?.key else lowest)
 }
 
@@ -377,7 +377,7 @@ pub spec fn SavingClient.has_ended_rebuild(self, before: SavingClient<Request>) 
 pub spec fn SavingClient.identity(self) -> Token { @token }
 
 pub spec fn SavingClient.has_made(self, record: ClientRecord<Request>) -> Bool {
-  record.origin is some(origin) and origin.client == @token and origin.number <= @last_record
+  record.origin is some(origin) and origin.client == @token and origin.number <= @record_count
 }
 
 // Whether a record is this client's own start or finish, and is neither applied nor withdrawn.
@@ -418,17 +418,17 @@ pub spec fn SavingClient.has_just_made(
 }
 
 // One less than the next request's number.
-pub spec fn SavingClient.last_number(self) -> Int { @last_sequence }
+pub spec fn SavingClient.last_number(self) -> Int { @last_number }
 
 // The highest number whose start or finish has been applied, or 0.
-pub spec fn SavingClient.highest_number(self) -> Int { @highest_applied }
+pub spec fn SavingClient.highest_number(self) -> Int { @highest_number }
 
 // Whether `lowest` is the least of the awaited requests, the starts that are neither applied nor
 // withdrawn, and one more than the highest number applied.
 pub spec fn SavingClient.is_lowest_awaited(self, lowest: Sequence) -> Bool {
   first = RequestId { session: @session, sequence: lowest }
-  lowest <= @highest_applied + 1
-    and (lowest == @highest_applied + 1 or @request(first) is not none or @is_starting(first))
+  lowest <= @highest_number + 1
+    and (lowest == @highest_number + 1 or @request(first) is not none or @is_starting(first))
     and every id: RequestId {
       if @request(id) is not none or @is_starting(id) { lowest <= id.sequence }
     }

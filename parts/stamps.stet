@@ -4,7 +4,7 @@ part of runonce
 // Counts a server's sessions, from 1.
 pub type Serial = spans.Positive
 
-// Counts a session's requests, from 1.
+// A request's number, which counts its session's requests from 1.
 pub type Sequence = Int where it >= 1
 
 // Random bytes that tell one session, Server or SavingClient from any other.
