@@ -157,66 +157,52 @@ pub fn Server.begin(
 ) -> Decision<Reply> {
   spec given = sha256.sha256(contents)
   spec running_with = (old self).running_digest(stamp.id)
+  spec saved = (old self).outcome(stamp.id)
+  spec known_digest = running_with else saved?.digest else (old self).abandoned_digest(stamp.id)
   spec is_new_work = running_with is none
     and (old self).is_open(stamp.id.session)
     and not (old self).is_settled(stamp.id)
     and ((old self).abandoned_digest(stamp.id) else given) == given
 
+  // New work is cleared, unless the window holds it back.
   claim (result is :execute(_)) == (is_new_work and not stamp.is_too_far_ahead(@window))
   claim (result is :refuse(:too_far_ahead)) == (is_new_work and stamp.is_too_far_ahead(@window))
-  claim if result is :refuse(:too_far_ahead) { @differs_only_in_lease(old self, stamp.id.session) }
+
+  // A copy of a running request waits, and a copy of a saved one gets its result.
   claim (result is :wait) == (running_with == given)
-  claim (result is :replay(_)) == ((old self).outcome(stamp.id)?.digest == given)
-  claim if result is :replay(reply) { identical(some(reply), (old self).outcome(stamp.id)?.reply) }
-  claim if result is :execute(attempt) { attempt.stamp == stamp and attempt.digest == given }
-  claim if result is :execute(attempt) {
-    @is_running(attempt) and @has_cleared(attempt) and not (old self).has_cleared(attempt)
+  claim (result is :replay(_)) == (saved?.digest == given)
+  claim if result is :replay(reply) { identical(some(reply), saved?.reply) }
+
+  // Whatever the rules above say, a discarded result's retry is refused, and so are other contents.
+  claim if (old self).is_closed(stamp.id) and running_with is none { result is :refuse(_) }
+  claim if (saved?.digest else running_with) is some(first) and first != given {
+    result is :refuse(:different_contents)
   }
 
-  claim result is :execute(_) or @attempt_number(stamp.id) == (old self).attempt_number(stamp.id)
-  claim @cleared_at(stamp.id)
-    == if result is :execute(_) { some(now) } else { (old self).cleared_at(stamp.id) }
-  claim if result is :execute(_) {
-    every other: RequestId {
-      if (old self).running_digest(other) is not none { @was_cleared_before(other, stamp.id) }
-    }
-  }
-
-  claim @running_digest(stamp.id) == if result is :execute(_) { some(given) } else { running_with }
-  claim identical(
-    @parked(stamp.id),
-    if result is :wait {
-      (old self).parked(stamp.id) + [old waiter]
-    } else {
-      (old self).parked(stamp.id)
-    },
-  )
-  claim every other: RequestId { other == stamp.id or @has_same_attempt(old self, other) }
-  claim @has_renewed_only(old self, stamp.id.session, now)
-  claim @has_same_results(old self)
-
-  // A client acts on the reason, so it has to be true.
+  // A client acts on a refusal's reason, so it has to be true.
   claim if result is :refuse(why) {
     match why {
-      :different_contents => (running_with
-            else (old self).outcome(stamp.id)?.digest
-            else (old self).abandoned_digest(stamp.id))
-          is some(first)
-        and first != given
+      :different_contents => known_digest is some(first) and first != given
       :acknowledged => @is_open(stamp.id.session) and @is_closed(stamp.id)
       :expired => @has_expired(stamp.id.session.serial)
       :unknown_session =>
         not @is_open(stamp.id.session) and not @has_expired(stamp.id.session.serial)
-      :too_far_ahead => stamp.is_too_far_ahead(@window)
+      :too_far_ahead => true  // The window's claim says exactly when.
     }
   }
 
-  // Whatever the rules above say, a discarded result's retry is refused, and so are other contents.
-  claim if (old self).is_closed(stamp.id) and running_with is none { result is :refuse(_) }
-  claim if ((old self).outcome(stamp.id)?.digest else running_with) is some(first)
-      and first != given {
-    result is :refuse(:different_contents)
+  // Only this request's attempt and its session's lease can change.
+  claim match result {
+    :execute(attempt) => attempt.stamp == stamp
+      and attempt.digest == given
+      and @has_just_cleared(old self, attempt, now)
+    :wait => @has_just_parked(old self, stamp.id, old waiter)
+    :replay(_) | :refuse(_) => @has_same_attempt(old self, stamp.id)
   }
+
+  claim every other: RequestId { other == stamp.id or @has_same_attempt(old self, other) }
+  claim @has_renewed_only(old self, stamp.id.session, now)
+  claim if result is :refuse(:too_far_ahead) { @differs_only_in_lease(old self, stamp.id.session) }
 
   id = stamp.id
   digest = sha256.sha256(contents)

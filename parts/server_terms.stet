@@ -173,6 +173,38 @@ pub spec fn Server.has_same_attempt(self, before: Server<Reply, Waiter>, id: Req
     and identical(@parked(id), before.parked(id))
 }
 
+// Whether an attempt is new and was cleared at `now`, after all the others that are running.
+pub spec fn Server.has_just_cleared(
+  self,
+  before: Server<Reply, Waiter>,
+  attempt: Attempt,
+  now: MonotonicTime,
+) -> Bool {
+  id = attempt.stamp.id
+  @is_running(attempt)
+    and @has_cleared(attempt)
+    and not before.has_cleared(attempt)
+    and @cleared_at(id) == now
+    and @running_digest(id) == attempt.digest
+    and identical(@parked(id), before.parked(id))
+    and every other: RequestId {
+      if before.running_digest(other) is not none { @was_cleared_before(other, id) }
+    }
+}
+
+// Whether a request's attempt is as it was, but for one more waiter at the end.
+pub spec fn Server.has_just_parked(
+  self,
+  before: Server<Reply, Waiter>,
+  id: RequestId,
+  waiter: Waiter,
+) -> Bool {
+  @attempt_number(id) == before.attempt_number(id)
+    and @cleared_at(id) == before.cleared_at(id)
+    and @running_digest(id) == before.running_digest(id)
+    and identical(@parked(id), before.parked(id) + [waiter])
+}
+
 // A window holds that many numbers, of which the first is the stamp's lowest awaited.
 pub spec fn Stamp.is_too_far_ahead(self, window: Int?) -> Bool {
   window is some(size) and @id.sequence >= @lowest_awaited + size
