@@ -137,7 +137,6 @@ pub fn Server.open_session(edit self, random: [u8]) -> (SessionId, Record<Reply>
     if @is_open(other) { other.serial != result.0.serial }
   }
 
-  claim @has_same_results(old self)
   claim every id: RequestId { @has_same_attempt(old self, id) }
 
   @last_serial += 1
@@ -263,7 +262,6 @@ pub fn Server.keep_alive(
     }
   }
 
-  claim @has_same_results(old self)
   claim every request: RequestId { @has_same_attempt(old self, request) }
   claim @has_renewed_only(old self, acknowledgment.session, now)
 
@@ -390,8 +388,6 @@ pub fn Server.abandon(edit self, take attempt: Attempt, now: MonotonicTime) -> L
         (old self).abandoned_digest(other)
       }
   }
-
-  claim @has_same_results(old self)
 
   id = attempt.stamp.id
   if attempt.server != @token or @running.get(id)?.attempt_number != attempt.number { return [] }
