@@ -84,14 +84,6 @@ type Running<Waiter: Owned> {
   parked: List<Waiter>,
 }
 
-// Names a request without its session's token, so it's safe to log, and two may look alike.
-pub data RunningRequest {
-  serial: Serial,
-  sequence: Sequence,
-  cleared_at: MonotonicTime,  // The time that was given to the `begin` that cleared its attempt.
-  waiter_count: Size,
-}
-
 // A session may expire once nothing has been heard of it for `lease`. Each Server needs 16 fresh
 // random bytes, such as `Random.bytes(16)`, by which it knows its own attempts. After a restart,
 // `apply` every saved record before you call anything else.
@@ -474,24 +466,44 @@ pub fn Server.snapshot(self) -> List<Record<Reply>> {
   records
 }
 
+// Names a request without its session's token, so it's safe to log, and two may look alike.
+pub data RunningRequest {
+  serial: Serial,
+  sequence: Sequence,
+  cleared_at: MonotonicTime,  // The time that was given to the `begin` that cleared its attempt.
+  waiter_count: Size,
+}
+
+// What `running_requests` sorts. Its claim needs the whole id, which a `RunningRequest` leaves out.
+type RunningRow {
+  attempt_number: Int,
+  id: RequestId,
+  cleared_at: MonotonicTime,
+  waiter_count: Size,
+}
+
 // Lists the requests that are running, in the order that they were cleared, so that you can see one
 // that's stuck. It includes those that have been acknowledged, or whose session has expired. It
 // sorts them all, so call it from a timer and not for each request.
 pub fn Server.running_requests(self) -> List<RunningRequest> {
   claim any ids: List<RequestId> { @is_running_order(ids) and @has_entries_for(ids, result) }
 
-  var numbered = @running.map(
-    (id, running) => (running.attempt_number, id, running.cleared_at, running.parked.size)
-  )
-  numbered.sort_by_int(((number, _, _, _)) => number)
-  entries = numbered.map(((_, id, cleared_at, waiter_count)) => RunningRequest {
-    serial: id.session.serial,
-    sequence: id.sequence,
-    cleared_at,
-    waiter_count,
+  var rows = @running.map((id, running) => RunningRow {
+    attempt_number: running.attempt_number,
+    id,
+    cleared_at: running.cleared_at,
+    waiter_count: running.parked.size,
   })
 
-  spec ids = numbered.map(((_, id, _, _)) => id)
+  rows.sort_by_int(row => row.attempt_number)
+  entries = rows.map(row => RunningRequest {
+    serial: row.id.session.serial,
+    sequence: row.id.sequence,
+    cleared_at: row.cleared_at,
+    waiter_count: row.waiter_count,
+  })
+
+  spec ids = rows.map(row => row.id)
   prove @is_running_order(ids) and @has_entries_for(ids, entries)
   entries
 }
@@ -572,6 +584,8 @@ fn Server.expire(edit self, span: Span) {
 
   claim @has_same_leases(old self)
 
+  // Ids are ordered by serial and then by token, so these two enclose every session in the span,
+  // whatever its token.
   lowest = SessionId { serial: span.first, token: [0; 16] }
   highest = SessionId { serial: span.last, token: [255; 16] }
   key_ranges.remove(edit @sessions, lowest, highest)
