@@ -69,7 +69,9 @@ fn Payer.pay_all(edit self, edit branch: Bank) {
   @client.end_rebuild()
   for id in @client.pending() { @settle(id, edit branch) }
   loop {
-    @check_balance(branch)
+    // This has to come before the next start is saved. Once that deposit is pending, a balance
+    // that's too high by just its amount would pass, and it could be paid a second time.
+    @check_logs_agree(branch, pending: none)
     amount = amounts.get(@progress.started) else return
     (id, record) = @client.start(Deposit { amount })
     @commit(Progress { ..@progress, started: @progress.started + 1 }, record)
@@ -79,9 +81,7 @@ fn Payer.pay_all(edit self, edit branch: Bank) {
 
 fn Payer.settle(edit self, id: RequestId, edit branch: Bank) {
   (stamp, deposit) = @client.retry(id) else panic("a saved start is awaited")
-
-  // An earlier run may have made this deposit, and stopped before it saved the finish.
-  if branch.balance != @progress.paid + deposit.amount { @check_balance(branch) }
+  @check_logs_agree(branch, pending: deposit)
   match branch.receive(connection, stamp, deposit) {
     [(_, :balance(_))] => {}
 
@@ -94,14 +94,15 @@ fn Payer.settle(edit self, id: RequestId, edit branch: Bank) {
   @commit(Progress { ..@progress, paid: @progress.paid + deposit.amount }, record)
 }
 
-// Nobody else pays into this bank, so any other balance means that a log has lost records.
-fn Payer.check_balance(self, branch: Bank) {
+// The logs agree when the balance is what's paid, or that plus the pending deposit, which an
+// earlier run may have made before it could save the finish. Nobody else pays into this bank, so
+// any other balance means that a log has lost records.
+fn Payer.check_logs_agree(self, branch: Bank, pending: Deposit?) {
   (paid, balance) = (@progress.paid, branch.balance)
-  if balance != paid {
-    fail error.conflict(
-      "the logs disagree: the payer has paid {paid}, and the bank's balance is {balance}"
-    )
-  }
+  if balance == paid or (pending is some(deposit) and balance == paid + deposit.amount) { return }
+  fail error.conflict(
+    "the logs disagree: the payer has paid {paid}, and the bank's balance is {balance}"
+  )
 }
 
 fn Payer.commit(edit self, progress: Progress, record: ClientRecord<Deposit>) {
