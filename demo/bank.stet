@@ -17,10 +17,15 @@ data FirstDeposit is Bytes { amount: u32 }
 // release. A Deposit's own bytes change with any new field, even one that's none.
 //
 // The pattern has no `..`, so a new field doesn't build until you say here how it counts. Add
-// nothing while it has its default, and otherwise add its name and its value, as in:
+// nothing while it has its default, and otherwise add its name and its value, as for this memo:
 //
-//     first = bytes.encode(FirstDeposit { amount })
-//     if memo is some(text) { first + bytes.encode(("memo", text)) } else { first }
+// ```
+// first = bytes.encode(FirstDeposit { amount })
+// if memo is some(text) { first + bytes.encode(("memo", text)) } else { first }
+// ```
+//
+// test/memo.sh puts the code between those fences in place of this function's last line, and tests
+// it. So run that script if you edit the sample, this function or `Deposit`.
 fn Deposit.contents(self) -> List<u8> {
   Deposit { amount } = self
   bytes.encode(FirstDeposit { amount })

@@ -22,9 +22,14 @@ if report=$(stet check demo/bank.stet 2>&1) || ! echo "$report" | grep -q 'error
   exit 1
 fi
 
-# Do as the comment on Deposit.contents says, with its own sample.
+# Do as the comment on Deposit.contents says, with the sample between its fences.
+awk '$0 == "// ```" { inside = !inside; next } inside { sub("^//", " "); print }' demo/bank.stet > sample
+if [ ! -s sample ]; then
+  echo "The comment on Deposit.contents has no sample between fences."
+  exit 1
+fi
+
 change_bank 's/^  Deposit { amount } = self/  Deposit { amount, memo } = self/'
-sed -n 's|^//     |  |p' demo/bank.stet > sample
 change_bank '/^  bytes.encode(FirstDeposit { amount })$/{
   r sample
   d
