@@ -1,6 +1,6 @@
 // The entries that the first demos saved in one full run of the payer. Never change them.
-import codec
 import server/wal
+import /tests/helpers { from_hex }
 
 const session = "82b4164b7e01509d937dbe83b993994cb2fb0f9ce992bb"
 const origin = "8330432073a88f828c13766b508d500c61152cb6b8fbfce7ad6bd54aea"
@@ -39,9 +39,6 @@ pub fn write_first_logs(payer_count: Size, bank_count: Size) {
 
 fn write_log(name: Str, entries: [Text]) {
   var log = wal.open_blocking("data/{name}", name, _ => false)
-  for hex in entries {
-    log.append(codec.from_hex(hex) else panic("a sample isn't hex"))
-  }
-
+  for hex in entries { log.append(from_hex(hex)) }
   wal.ended(log)
 }

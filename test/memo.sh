@@ -4,7 +4,7 @@ set -eu
 
 work=$(mktemp -d)
 trap 'rm -r "$work"' EXIT
-cp -R ./*.stet demo laws parts saved "$work"
+cp -R ./*.stet demo laws parts saved tests "$work"
 cd "$work"
 
 change_bank() {

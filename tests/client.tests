@@ -1,11 +1,10 @@
 import bytes
 import json
 import runonce { Client, RequestId, SessionId, Stamp }
-
-const session = SessionId { serial: 1, token: [7; 16] }
+import ./helpers { fixed_session }
 
 test "the lowest awaited number stays at the oldest unanswered request" {
-  var client = Client<Text>.new(session)
+  var client = Client<Text>.new(fixed_session)
   first = client.start("a")
   second = client.start("b")
   expect first.id.sequence == 1 and second.id.sequence == 2
@@ -22,7 +21,7 @@ test "the lowest awaited number stays at the oldest unanswered request" {
 }
 
 test "a second answer is ignored" {
-  var client = Client<Text>.new(session)
+  var client = Client<Text>.new(fixed_session)
   id = client.start("a").id
   expect client.finish(id) == "a"
   expect client.finish(id) is none
@@ -30,9 +29,9 @@ test "a second answer is ignored" {
 }
 
 test "an answer for another session is ignored" {
-  var client = Client<Text>.new(session)
+  var client = Client<Text>.new(fixed_session)
   id = client.start("a").id
-  stale = RequestId { ..id, session: SessionId { ..session, token: [8; 16] } }
+  stale = RequestId { ..id, session: SessionId { ..fixed_session, token: [8; 16] } }
   expect client.finish(stale) is none
   expect client.retry(stale) is none
   expect client.awaits(id) and not client.awaits(stale)
@@ -42,7 +41,7 @@ type SmallSequence = Int where 1 <= it <= 6
 type Step = start | finish(SmallSequence)
 
 test "a client agrees with a plain list" (steps: List<Step>) {
-  var client = Client<Text>.new(session), awaited = List<Int>(), started = 0
+  var client = Client<Text>.new(fixed_session), awaited = List<Int>(), started = 0
   for step in steps {
     match step {
       :start => {
@@ -51,7 +50,7 @@ test "a client agrees with a plain list" (steps: List<Step>) {
         expect client.start("request {started}").id.sequence == started
       }
       :finish(sequence) => {
-        request = client.finish(RequestId { session, sequence })
+        request = client.finish(RequestId { session: fixed_session, sequence })
         expect request == if awaited.has(sequence) { some("request {sequence}") } else { none }
         awaited.retain(other => other != sequence)
       }
@@ -68,6 +67,7 @@ test "a stamp reads back from bytes and from JSON" (stamp: Stamp) {
 }
 
 test "a stamp that acknowledges its own request can't be read" {
-  text = json.encode(Stamp { id: RequestId { session, sequence: 1 }, lowest_awaited: 1 })
+  text =
+    json.encode(Stamp { id: RequestId { session: fixed_session, sequence: 1 }, lowest_awaited: 1 })
   expect json.try_decode<Stamp>(text.replace(`"lowest_awaited":1`, `"lowest_awaited":2`)) is none
 }

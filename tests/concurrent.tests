@@ -3,7 +3,7 @@
 import runonce { Attempt, Client, Decision, RequestId, SessionId, Stamp }
 import sim
 import tasks
-import ./helpers { Host, pass }
+import ./helpers { Ending, Host, choose_ending, pass }
 
 // Sells numbered tickets. `sold` is its own saved data, which changes along with each record.
 type TicketOffice {
@@ -17,7 +17,6 @@ type TicketOffice {
 shared port Office = TicketOffice { open, receive, end, answer, sales }
 
 unique type Call { number: Int, crashes_before: Int, decision: Decision<Text> }
-type Ending = saved | not_saved | crash_before_save | crash_after_save
 
 fn TicketOffice.open(edit self) -> SessionId { @host.open() }
 
@@ -73,12 +72,6 @@ fn TicketOffice.answer(self, caller: Int) -> Text? { @answers.get(caller) }
 
 fn TicketOffice.sales(self) -> List<RequestId> { @sold }
 
-fn choose_ending() -> Ending {
-  if sim.should_fail("save") { return :not_saved }
-  if sim.should_fail("before_save") { return :crash_before_save }
-  if sim.should_fail("after_save") { :crash_after_save } else { :saved }
-}
-
 fn send(stamp: Stamp, contents: Str, delay: Duration) -> Text? {
   pass(delay)
   if sim.should_fail("request") { return none }
@@ -109,15 +102,20 @@ fn buy(session: SessionId) -> List<(RequestId, Text)> {
   heard
 }
 
+// Each request has to have bought one ticket, which every answer to it names.
+fn expect_one_ticket_each(heard: [List<(RequestId, Text)>], request_count: Size) {
+  sold = Office.sales()
+  expect sold.size == request_count and Set.of(sold).size == request_count
+  for answers in heard {
+    for (id, reply) in answers { expect sold.find(id) is some(at) and reply == "ticket {at}" }
+  }
+}
+
 test "each request buys one ticket, and every answer names that ticket"
     with Office = TicketOffice { host: Host.new() } {
   sessions = List.filled_by(3, _ => Office.open())
   heard = simulate(() => tasks.map(sessions, session => buy(session)))
-  sold = Office.sales()
-  expect sold.size == 6 and Set.of(sold).size == 6
-  for answers in heard {
-    for (id, reply) in answers { expect sold.find(id) is some(at) and reply == "ticket {at}" }
-  }
+  expect_one_ticket_each(heard, request_count: 6)
 }
 
 // Asks for three tickets at once, twice over, and returns every ticket that it heard of.
@@ -143,9 +141,5 @@ test "clients that outrun the window still buy one ticket with each request"
     with Office = TicketOffice { host: Host.new(window: 2) } {
   sessions = List.filled_by(2, _ => Office.open())
   heard = simulate(() => tasks.map(sessions, session => buy_at_once(session)))
-  sold = Office.sales()
-  expect sold.size == 6 and Set.of(sold).size == 6
-  for answers in heard {
-    for (id, reply) in answers { expect sold.find(id) is some(at) and reply == "ticket {at}" }
-  }
+  expect_one_ticket_each(heard, request_count: 6)
 }

@@ -7,7 +7,7 @@ import runonce {
   Acknowledgment, ClientRecord, Origin, Outcome, Record, Refusal, RequestId, SavingClient,
   SessionId, Span, Stamp,
 }
-import ./helpers { Host, stamp }
+import ./helpers { Host, from_hex, stamp }
 
 const session = SessionId {
   serial: 3,
@@ -46,8 +46,6 @@ const start_hex = "8330432073a88f" + origin_hex + "c2c7db05457061792035" + sessi
 const finish_hex = "8330432073a88f" + origin_hex + "c142db82c090f8bb0404" + session_hex
 const kept_start_hex = "8330432073a88fe0c2c7db04457061792034" + session_hex
 const kept_run_hex = "8330432073a88fe0c142db82c090f8bb0103" + session_hex
-
-fn from_hex(hex: Str) -> List<u8> { codec.from_hex(hex) else panic("a sample isn't hex") }
 
 fn expect_forms<T: Bytes<bytes.Anywhere> + Json + Equal + Owned>(value: T, hex: Str, text: Str) {
   expect bytes.try_decode<T>(from_hex(hex)) == value

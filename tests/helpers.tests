@@ -1,8 +1,13 @@
 import bytes
+import codec
 import runonce { Attempt, Record, RequestId, Sequence, Server, SessionId, Stamp }
+import sim
 import tasks
 
 pub const lease = 100s
+
+// For tests that don't open a session. The samples in upgrade.tests hold it, so never change it.
+pub const fixed_session = SessionId { serial: 1, token: [7; 16] }
 
 // A server, and the records that it has saved, which are all that survives a crash.
 pub type Host { pub server: Server<Text, Int>, pub disk: List<List<u8>> = [] }
@@ -80,8 +85,19 @@ pub fn Host.run(edit self, stamp: Stamp, contents: Str, take reply: Text) {
   _ = @commit(attempt.record(reply))
 }
 
+pub fn from_hex(hex: Str) -> List<u8> { codec.from_hex(hex) else panic("a sample isn't hex") }
+
 pub fn pass(time: Duration) { _ = tasks.sleep(time) }
 
 pub fn stamp(session: SessionId, sequence: Sequence, lowest_awaited: Sequence = 1) -> Stamp {
   Stamp { id: RequestId { session, sequence }, lowest_awaited }
+}
+
+// How a save ends in a simulation.
+pub type Ending = saved | not_saved | crash_before_save | crash_after_save
+
+pub fn choose_ending() -> Ending {
+  if sim.should_fail("save") { return :not_saved }
+  if sim.should_fail("before_save") { return :crash_before_save }
+  if sim.should_fail("after_save") { :crash_after_save } else { :saved }
 }

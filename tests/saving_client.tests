@@ -1,9 +1,7 @@
 import bytes
 import json
 import runonce { ClientRecord, OtherSession, RequestId, SavingClient, Sequence, SessionId, Stamp }
-import ./helpers { Host }
-
-const session_1 = SessionId { serial: 1, token: [7; 16] }
+import ./helpers { Host, fixed_session }
 
 // A saving client, and the records that it has saved, which are all that survives a crash.
 type App { client: SavingClient<Text>, disk: List<List<u8>> = [] }
@@ -85,7 +83,7 @@ test "after a restart, a lost answer is replayed, and the next payment runs" {
 }
 
 test "a start that isn't saved holds back the acknowledgment, until a restart loses it" {
-  var app = App.new(session_1)
+  var app = App.new(fixed_session)
   _ = app.start()
   expect app.start_saved() == 2 and app.stamp(2).lowest_awaited == 1
 
@@ -95,7 +93,7 @@ test "a start that isn't saved holds back the acknowledgment, until a restart lo
 }
 
 test "a session with the same serial and another token is another session" {
-  var app = App.new(session_1), other = App.new(SessionId { ..session_1, token: [8; 16] })
+  var app = App.new(fixed_session), other = App.new(SessionId { ..fixed_session, token: [8; 16] })
   expect app.client.apply(other.start()) fails OtherSession { session: other.client.session }
   expect app.pending() == [] and app.start_saved() == 1
   expect app.client.retry(other.id(1)) is none and not app.client.awaits(other.id(1))
@@ -103,7 +101,7 @@ test "a session with the same serial and another token is another session" {
 }
 
 test "a request is finished once, and is awaited until that's saved" {
-  var app = App.new(session_1)
+  var app = App.new(fixed_session)
   start = app.start()
   expect not app.can_finish(1)
   app.save(start)
@@ -119,20 +117,20 @@ test "a request is finished once, and is awaited until that's saved" {
 }
 
 test "a client is rebuilt from records in reverse and repeated, and refuses another session's" {
-  var app = App.new(session_1), other = App.new(SessionId { ..session_1, serial: 2 })
+  var app = App.new(fixed_session), other = App.new(SessionId { ..fixed_session, serial: 2 })
   for _ in 1..=3 { _ = app.start_saved() }
   for sequence in 2..=3 { app.save(app.finish(sequence)) }
   for _ in 1..=8 { _ = other.start() }
   ninth = other.start()
   expect ninth.session.serial == 2
 
-  var after = rebuilt(session_1, app.saved().reversed().flat_map(record => [record, record]))
+  var after = rebuilt(fixed_session, app.saved().reversed().flat_map(record => [record, record]))
   expect after.client.apply(ninth) fails OtherSession { .. }
   expect after.pending() == [1] and after.start_saved() == 4
 }
 
 test "after a withdrawn finish, the request can be finished again" {
-  var app = App.new(session_1)
+  var app = App.new(fixed_session)
   for _ in 1..=2 { _ = app.start_saved() }
   first = app.finish(1)
   expect not app.can_finish(1)
@@ -165,11 +163,11 @@ test "a withdrawn start's number isn't acknowledged, since a restart gives it ou
 }
 
 test "withdrawing a replaced client's finish changes nothing" {
-  var a = App.new(session_1)
+  var a = App.new(fixed_session)
   _ = a.start_saved()
   lost = a.finish(1)
 
-  var b = rebuilt(session_1, a.saved())
+  var b = rebuilt(fixed_session, a.saved())
   finish = b.finish(1)
   b.client.withdraw(lost)
   expect not b.can_finish(1)
@@ -179,7 +177,7 @@ test "withdrawing a replaced client's finish changes nothing" {
 }
 
 test "withdrawing changes nothing on a twin with the same records and calls" {
-  var twins = [App.new(session_1), App.new(session_1)]
+  var twins = [App.new(fixed_session), App.new(fixed_session)]
   for edit twin in twins { _ = twin.start_saved() }
   others = [twins[0].finish(1), twins[0].start()]
   _ = twins[1].finish(1)
@@ -191,7 +189,7 @@ test "withdrawing changes nothing on a twin with the same records and calls" {
 }
 
 test "withdrawing what has been applied changes nothing" {
-  var app = App.new(session_1)
+  var app = App.new(fixed_session)
   start = app.start()
   app.save(start)
   finish = app.finish(1)
@@ -205,7 +203,7 @@ test "withdrawing what has been applied changes nothing" {
 
 // By then it may have been acknowledged.
 test "a withdrawn start is never sent, even if it's applied after all" {
-  var app = App.new(session_1)
+  var app = App.new(fixed_session)
   start = app.start()
   app.client.withdraw(start)
   expect app.start_saved() == 2 and app.stamp(2).lowest_awaited == 2
@@ -214,31 +212,31 @@ test "a withdrawn start is never sent, even if it's applied after all" {
 }
 
 test "a start that wasn't applied when a snapshot was taken still counts" {
-  var app = App.new(session_1)
+  var app = App.new(fixed_session)
   first = app.start()
   _ = app.start_saved()
   app.save(app.finish(2))
   snapshot = app.client.snapshot()
 
-  var alone = rebuilt(session_1, snapshot)
+  var alone = rebuilt(fixed_session, snapshot)
   expect alone.pending() == []
   second_hand = alone.client.snapshot()
   expect alone.start_saved() == 3
 
   var after =
-    rebuilt(session_1, each(snapshot + [first], [first] + snapshot, second_hand + [first]))
+    rebuilt(fixed_session, each(snapshot + [first], [first] + snapshot, second_hand + [first]))
   expect after.pending() == [1] and after.stamp(1).lowest_awaited == 1
   expect after.start_saved() == 3
 }
 
 test "a snapshot leaves out a finish that wasn't applied, and a last start that was withdrawn" {
-  var app = App.new(session_1)
+  var app = App.new(fixed_session)
   for _ in 1..=2 { _ = app.start_saved() }
   app.save(app.finish(2))
   finish = app.finish(1)
   app.client.withdraw(app.start())
 
-  var after = rebuilt(session_1, app.client.snapshot())
+  var after = rebuilt(fixed_session, app.client.snapshot())
   expect after.pending() == [1]
   after.save(finish)
   expect after.pending() == [] and after.lowest_awaited() == 3 and after.start_saved() == 3
@@ -246,7 +244,7 @@ test "a snapshot leaves out a finish that wasn't applied, and a last start that 
 
 test "a snapshot stays small behind a stuck request" {
   set_time_limit(120s)
-  var app = App.new(session_1)
+  var app = App.new(fixed_session)
   _ = app.start_saved()
   var seventh = List<ClientRecord<Text>>()
   for sequence in 2..=1_000_000 {
@@ -259,13 +257,13 @@ test "a snapshot stays small behind a stuck request" {
   snapshot = app.client.snapshot()
   expect bytes.encode(snapshot).size < 1_000 and json.encode(snapshot).size < 1_000
   for records in [snapshot, snapshot + seventh, seventh + snapshot] {
-    var after = rebuilt(session_1, records)
+    var after = rebuilt(fixed_session, records)
     expect after.pending() == [1] and after.start_saved() == 1_000_001
   }
 }
 
 test "a snapshot stays small when every other start is withdrawn" {
-  var app = App.new(session_1)
+  var app = App.new(fixed_session)
   _ = app.start_saved()
   for _ in 0..100 {
     unsaved = app.start()
@@ -277,7 +275,7 @@ test "a snapshot stays small when every other start is withdrawn" {
 }
 
 test "a snapshot stays small when each crash loses a start" {
-  var app = App.new(session_1)
+  var app = App.new(fixed_session)
   _ = app.start_saved()
   compacts_on_restart = each(false, true)
   for _ in 0..100 {
@@ -297,7 +295,7 @@ test "a snapshot stays small when each crash loses a start" {
 }
 
 test "ending a rebuild again doesn't lose a start that's being saved" {
-  var app = App.new(session_1)
+  var app = App.new(fixed_session)
   first = app.start()
   _ = app.start_saved()
   app.client.end_rebuild()
@@ -319,11 +317,11 @@ test "a start that's neither applied nor withdrawn holds later requests outside 
 }
 
 test "a start that turns up in a gap only counts until the rebuild ends" {
-  var before = App.new(session_1)
+  var before = App.new(fixed_session)
   for _ in 1..=2 { _ = before.start_saved() }
   starts = before.saved()
 
-  var after = rebuilt(session_1, [starts[1]])
+  var after = rebuilt(fixed_session, [starts[1]])
   has_ended = each(false, true)
   if has_ended { after.client.end_rebuild() }
   after.save(starts[0])

@@ -3,12 +3,11 @@
 import runonce { ClientRecord, RequestId, SavingClient }
 import sim
 import tasks
-import ./helpers { Host, pass }
+import ./helpers { Ending, Host, choose_ending, pass }
 
 // The buyer's own data, which is saved along with each record.
 type Note = ordered(order: Int, id: RequestId) | received(order: Int, ticket: Text)
 data Save { note: Note, record: ClientRecord<Text>, crashes_before: Int }
-type Ending = saved | not_saved | crash_before_save | crash_after_save
 
 type Trade {
   host: Host,
@@ -96,12 +95,6 @@ fn Trade.crash(edit self) {
 fn commit(save: Save) {
   pass(10ms)
   Buyer.end(save, choose_ending())
-}
-
-fn choose_ending() -> Ending {
-  if sim.should_fail("save") { return :not_saved }
-  if sim.should_fail("before_save") { return :crash_before_save }
-  if sim.should_fail("after_save") { :crash_after_save } else { :saved }
 }
 
 fn send(order: Int, id: RequestId, delay: Duration) {

@@ -1,9 +1,8 @@
 // Runs a saving client beside a model that's written from the ticket, with plain lists, while its
 // records are saved, applied, withdrawn, compacted and lost in any order.
 import random
-import runonce { ClientRecord, RequestId, SavingClient, Sequence, SessionId }
-
-const session = SessionId { serial: 1, token: [7; 16] }
+import runonce { ClientRecord, RequestId, SavingClient, Sequence }
+import ./helpers { fixed_session }
 
 data Change { is_start: Bool, sequence: Sequence, contents: Text }
 data Made { change: Change, record: ClientRecord<Text> }
@@ -20,7 +19,7 @@ fn unfinished(changes: [Change]) -> List<Change> {
 
 fn highest(changes: [Change]) -> Int { changes.map(change => Int(change.sequence)).max() else 0 }
 
-fn id_of(sequence: Sequence) -> RequestId { RequestId { session, sequence } }
+fn id_of(sequence: Sequence) -> RequestId { RequestId { session: fixed_session, sequence } }
 
 type World {
   rng: random.Rng,
@@ -113,7 +112,7 @@ fn World.crash(edit self) {
 
   var records = @disk + @disk.first_items(@rng.below(4))
   @rng.shuffle(edit records)
-  @client = SavingClient.new(session, Random.bytes(16))
+  @client = SavingClient.new(fixed_session, Random.bytes(16))
   for record in records { @client.apply(record) }
 }
 
@@ -146,7 +145,11 @@ fn World.expect_no_harm(edit self) {
 }
 
 test "a saving client agrees with the model, through crashes and snapshots" (seed: Int) {
-  var world = World { rng: random.new(seed), client: SavingClient.new(session, Random.bytes(16)) }
+  var world = World {
+    rng: random.new(seed),
+    client: SavingClient.new(fixed_session, Random.bytes(16)),
+  }
+
   for step in 0..200 {
     match world.rng.below(30) {
       0 => world.crash()

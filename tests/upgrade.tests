@@ -1,10 +1,9 @@
 // A program's first release counts dollars, and its second counts cents. The records that it saved
 // have to be converted as its own data is.
 import bytes { Bytes }
-import codec
 import json { Json }
-import runonce { ClientRecord, Outcome, Record, SavingClient, Server, SessionId }
-import ./helpers { lease, stamp }
+import runonce { ClientRecord, Outcome, Record, SavingClient, Server }
+import ./helpers { fixed_session, from_hex, lease, stamp }
 
 data Dollars { amount: u32 }
 Dollars is Bytes, Json { is_saved = true }
@@ -42,22 +41,20 @@ fn Form.read<T: Bytes<bytes.Anywhere> + Json + Owned>(self, saved: [u8]) -> T {
   @try_read<T>(saved) else panic("it can't be read")
 }
 
-const session = SessionId { serial: 1, token: [7; 16] }
-
 // Both ends of one session.
 type Ends<Money: Owned + Copy> { client: SavingClient<Money>, server: Server<Money, Int> }
 
 fn Ends.new() -> Ends<Money> {
   var server = Server<Money, Int>.new(lease, Random.bytes(16))
-  _ = server.apply(:opened(session), Clock.monotonic())
-  Ends { client: SavingClient.new(session, Random.bytes(16)), server }
+  _ = server.apply(:opened(fixed_session), Clock.monotonic())
+  Ends { client: SavingClient.new(fixed_session, Random.bytes(16)), server }
 }
 
 // Starts a request and runs it, with the amount as its result, and leaves it unfinished.
 fn Ends.pay(edit self, amount: Money) -> Entry<Money> {
   (id, start) = @client.start(amount)
   @client.apply(start)
-  :execute(attempt) = @server.begin(stamp(session, id.sequence), "pay", 0, Clock.monotonic())
+  :execute(attempt) = @server.begin(stamp(fixed_session, id.sequence), "pay", 0, Clock.monotonic())
     else panic("the request wasn't cleared")
   result = attempt.record(amount)
   _ = @server.apply(result, Clock.monotonic())
@@ -202,7 +199,7 @@ const result_json = `{"completed":[{"id":`
 
 fn Form.sample(self, hex: Str, text: Str) -> List<u8> {
   match self {
-    :bytes => codec.from_hex(hex) else panic("a sample isn't hex")
+    :bytes => from_hex(hex)
     :json => copy text.bytes
   }
 }
@@ -235,7 +232,10 @@ test "cents that were saved with no version are carried over as README.md says, 
   reply = Cents { amount: outcome.reply.amount }
   logs.save(Entry<Cents> {
     result: :completed(sent, Outcome { digest: outcome.digest, reply }),
-    start: ClientRecord { session, change: :started(sequence, Cents { amount: request.amount }) },
+    start: ClientRecord {
+      session: fixed_session,
+      change: :started(sequence, Cents { amount: request.amount }),
+    },
   })
 
   var after = logs.restart()
