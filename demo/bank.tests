@@ -5,12 +5,24 @@ import tasks
 
 with Fs, Disk, FileInfo, FileControl = FakeDisk.new(), Log = FakeLog.new()
 
+const seventy = Deposit { amount: 70 }
+
+// Returns a new bank, and a client that has a session there.
+fn bank_and_client() -> (Bank, Client<Deposit>) {
+  var branch = Bank.open("data")
+  client = Client<Deposit>.new(branch.open_session())
+  (branch, client)
+}
+
+// Returns a new bank, and the stamp of a deposit of 70 that it hasn't received yet.
+fn bank_awaiting_seventy() -> (Bank, Stamp) {
+  var (branch, client) = bank_and_client()
+  (branch, client.start(seventy))
+}
+
 test "after a restart, a deposit is replayed, or refused if its session expired" {
-  var before = Bank.open("data")
-  var client = Client<Deposit>.new(before.open_session())
-  deposit = Deposit { amount: 70 }
-  stamp = client.start(deposit)
-  expect before.receive(1, stamp, deposit) == [(1, :balance(70))]
+  var (before, stamp) = bank_awaiting_seventy()
+  expect before.receive(1, stamp, seventy) == [(1, :balance(70))]
 
   has_expired = each(false, true)
   if has_expired { _ = tasks.sleep(10m) }
@@ -20,42 +32,35 @@ test "after a restart, a deposit is replayed, or refused if its session expired"
 
   var after = Bank.open("data")
   expected: Answer = if has_expired { :refused(:expired) } else { :balance(70) }
-  expect after.receive(2, stamp, deposit) == [(2, expected)]
+  expect after.receive(2, stamp, seventy) == [(2, expected)]
   why: Refusal = if has_expired { :expired } else { :different_contents }
   expect after.receive(3, stamp, Deposit { amount: 9 }) == [(3, :refused(why))]
   expect after.balance == 70
 }
 
 test "a deposit counts once, however the disk fails" {
-  var before = Bank.open("data")
-  var client = Client<Deposit>.new(before.open_session())
-  deposit = Deposit { amount: 70 }
-  stamp = client.start(deposit)
+  var (before, stamp) = bank_awaiting_seventy()
   simulate(() => {
     for _ in 0..2 {
-      _ = before.receive(1, stamp, deposit) catch _ { continue }
+      _ = before.receive(1, stamp, seventy) catch _ { continue }
     }
   })
 
   wal.ended(before.log)
   var after = Bank.open("data")
-  expect after.receive(2, stamp, deposit) == [(2, :balance(70))]
+  expect after.receive(2, stamp, seventy) == [(2, :balance(70))]
   expect after.balance == 70
 }
 
 test "a deposit is only abandoned if it certainly wasn't saved" {
-  var before = Bank.open("data")
-  var client = Client<Deposit>.new(before.open_session())
-  deposit = Deposit { amount: 70 }
-  stamp = client.start(deposit)
-  answers = simulate(() => before.receive(1, stamp, deposit) catch _ { [] })
+  var (before, stamp) = bank_awaiting_seventy()
+  answers = simulate(() => before.receive(1, stamp, seventy) catch _ { [] })
   wal.ended(before.log)
   if answers == [(1, :try_again)] { expect Bank.open("data").balance == 0 }
 }
 
 test "each deposit counts once, through crashes, checkpoints and a power cut" {
-  var first = Bank.open("data")
-  var client = Client<Deposit>.new(first.open_session())
+  var (first, client) = bank_and_client()
   wal.ended(first.log)
   deposits = [1, 10].map(amount => Deposit { amount: u32(amount) })
   stamps = deposits.map(deposit => client.start(deposit))
@@ -92,24 +97,22 @@ test "a log with an entry that can't be read isn't opened" {
 // The deposit's entry can be read back, but never reached the disk, and the restart has no room to
 // write it again.
 test "a deposit that a power cut would undo isn't confirmed after a restart" {
-  var before = Bank.open("data")
-  var client = Client<Deposit>.new(before.open_session())
+  var (before, client) = bank_and_client()
 
   // These leave the next entry lying across two of the disk's blocks.
   nothing = Deposit { amount: 0 }
   for _ in 0..38 { _ = before.receive(1, client.start(nothing), nothing) }
 
-  deposit = Deposit { amount: 70 }
-  stamp = client.start(deposit)
+  stamp = client.start(seventy)
   Disk.failing_syncs = 1
   Disk.failing_changes = [1, 0]  // The write works, but its sync and its removal don't.
-  expect before.receive(1, stamp, deposit) fails _
+  expect before.receive(1, stamp, seventy) fails _
   wal.ended(before.log)
   Disk.kill_process()
 
   Disk.fullness = :full
   var after = Bank.open("data")
-  answers = after.receive(2, stamp, deposit) catch _ { [] }
+  answers = after.receive(2, stamp, seventy) catch _ { [] }
   wal.ended(after.log)
   Disk.restart(0)
   Disk.fullness = :not_full
@@ -126,18 +129,16 @@ fn Bank.final_answer(edit self, stamp: Stamp, deposit: Deposit) -> Answer? {
 
 test "an answer stays true through a power cut, wherever a save fails and whatever follows" {
   set_time_limit(120s)
-  var branch = Bank.open("data")
-  var client = Client<Deposit>.new(branch.open_session())
+  var (branch, client) = bank_and_client()
 
   // What a failed sync loses depends on where in a block the entry lies, so try a block's worth.
   nothing = Deposit { amount: 0 }
   for _ in 0..each(0..45) { _ = branch.receive(1, client.start(nothing), nothing) }
 
-  deposit = Deposit { amount: 70 }
-  stamp = client.start(deposit)
+  stamp = client.start(seventy)
   Disk.failing_syncs = 1
   Disk.failing_changes = [each(0..4), 0]
-  var heard: List<Answer?> = [branch.final_answer(stamp, deposit)]
+  var heard: List<Answer?> = [branch.final_answer(stamp, seventy)]
   Disk.failing_syncs = 0
   Disk.failing_changes = []
 
@@ -148,7 +149,7 @@ test "an answer stays true through a power cut, wherever a save fails and whatev
     branch = Bank.open("data")
   }
 
-  heard.push(branch.final_answer(stamp, deposit))
+  heard.push(branch.final_answer(stamp, seventy))
   wal.ended(branch.log)
   Disk.restart(0)
 
@@ -162,8 +163,7 @@ test "an answer stays true through a power cut, wherever a save fails and whatev
 // Returns a bank that was killed during a failed save, and has restarted with no room to repair its
 // log, and a client that it knew before.
 fn restarted_on_full_disk() -> (Bank, Client<Deposit>) {
-  var before = Bank.open("data")
-  client = Client<Deposit>.new(before.open_session())
+  var (before, client) = bank_and_client()
   Disk.failing_changes = [1, 0]  // The write works, but its sync and its removal don't.
   expect before.open_session() fails _
   wal.ended(before.log)
@@ -177,11 +177,10 @@ fn restarted_on_full_disk() -> (Bank, Client<Deposit>) {
 
 test "a client that keeps asking through a long outage keeps its session" {
   var (branch, client) = restarted_on_full_disk()
-  deposit = Deposit { amount: 70 }
-  stamp = client.start(deposit)
+  stamp = client.start(seventy)
   for _ in 0..20 {
     _ = tasks.sleep(1m)
-    expect branch.final_answer(stamp, deposit) is none
+    expect branch.final_answer(stamp, seventy) is none
   }
 
   expect branch.server.expiry_records(Clock.monotonic())
@@ -197,27 +196,23 @@ test "a bank that restarted on a full disk takes new clients once there's room" 
   }
 
   var client = Client<Deposit>.new(branch.open_session())
-  deposit = Deposit { amount: 70 }
-  expect branch.receive(1, client.start(deposit), deposit) == [(1, :balance(70))]
+  expect branch.receive(1, client.start(seventy), seventy) == [(1, :balance(70))]
 }
 
 test "a deposit whose save was uncertain is answered once the disk works again" {
-  var branch = Bank.open("data")
-  var client = Client<Deposit>.new(branch.open_session())
-  deposit = Deposit { amount: 70 }
-  stamp = client.start(deposit)
+  var (branch, client) = bank_and_client()
+  stamp = client.start(seventy)
   Disk.syncs_before_failure = 0
-  expect branch.receive(1, stamp, deposit) fails _
+  expect branch.receive(1, stamp, seventy) fails _
   Disk.syncs_before_failure = none
 
   another = Deposit { amount: 30 }
   expect branch.receive(2, client.start(another), another) == [(2, :balance(30))]
-  expect branch.receive(3, stamp, deposit) == [(3, :balance(100))]
+  expect branch.receive(3, stamp, seventy) == [(3, :balance(100))]
 }
 
 test "once the disk works again, each deposit is answered and counts once, with no restart" {
-  var branch = Bank.open("data")
-  var client = Client<Deposit>.new(branch.open_session())
+  var (branch, client) = bank_and_client()
   deposits = [1, 10].map(amount => Deposit { amount: u32(amount) })
   stamps = deposits.map(deposit => client.start(deposit))
   if each(false, true) { branch.log.set_checkpoint_size(1) }
@@ -248,11 +243,9 @@ test "once the disk works again, each deposit is answered and counts once, with 
 }
 
 test "a session whose last save was uncertain expires, though no request follows" {
-  var branch = Bank.open("data")
-  var client = Client<Deposit>.new(branch.open_session())
-  deposit = Deposit { amount: 70 }
+  var (branch, stamp) = bank_awaiting_seventy()
   Disk.syncs_before_failure = 0
-  expect branch.receive(1, client.start(deposit), deposit) fails _
+  expect branch.receive(1, stamp, seventy) fails _
   Disk.syncs_before_failure = none
 
   for _ in 0..20 {
@@ -264,8 +257,7 @@ test "a session whose last save was uncertain expires, though no request follows
 }
 
 test "any deposit that the first release made is replayed to its retry" (amount: u32) {
-  var branch = Bank.open("data")
-  var client = Client<Deposit>.new(branch.open_session())
+  var (branch, client) = bank_and_client()
   deposit = Deposit { amount }
   stamp = client.start(deposit)
 
@@ -281,8 +273,7 @@ test "a stamp is refused with a deposit that differs in any field" (
   first: Deposit,
   other: Deposit,
 ) {
-  var branch = Bank.open("data")
-  var client = Client<Deposit>.new(branch.open_session())
+  var (branch, client) = bank_and_client()
   stamp = client.start(first)
   made = branch.receive(1, stamp, first)
 
