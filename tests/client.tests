@@ -1,5 +1,3 @@
-import bytes
-import json
 import runonce { Client, RequestId, SessionId, Stamp }
 import ./helpers { fixed_session }
 
@@ -59,15 +57,4 @@ test "a client agrees with a plain list" (steps: List<Step>) {
     expect client.pending().map(id => Int(id.sequence)) == awaited
     expect client.acknowledgment().lowest_awaited == (awaited.min() else (started + 1))
   }
-}
-
-test "a stamp reads back from bytes and from JSON" (stamp: Stamp) {
-  expect bytes.try_decode<Stamp>(bytes.encode(stamp)) == stamp
-  expect json.try_decode<Stamp>(json.encode(stamp)) == stamp
-}
-
-test "a stamp that acknowledges its own request can't be read" {
-  text =
-    json.encode(Stamp { id: RequestId { session: fixed_session, sequence: 1 }, lowest_awaited: 1 })
-  expect json.try_decode<Stamp>(text.replace(`"lowest_awaited":1`, `"lowest_awaited":2`)) is none
 }

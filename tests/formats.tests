@@ -1,5 +1,6 @@
 // Pins each form as it was first saved or sent. Records outlive a release, and clients are upgraded
 // apart from their servers, so if one of these fails, mend the type and leave the sample alone.
+// The tests at the end check that any other value reads back too.
 import bytes { Bytes }
 import codec
 import json { Json }
@@ -126,11 +127,6 @@ test "each kind of client record keeps its saved form" {
   )
 }
 
-test "any client record reads back from bytes and from JSON" (record: ClientRecord<Text>) {
-  expect bytes.try_decode<ClientRecord<Text>>(bytes.encode(record)) == record
-  expect json.try_decode<ClientRecord<Text>>(json.encode(record)) == record
-}
-
 test "the first client records still mean what they did" {
   var client = SavingClient<Text>.new(session, Random.bytes(16))
   for hex in [kept_run_hex, kept_start_hex, start_hex, finish_hex] {
@@ -139,4 +135,24 @@ test "the first client records still mean what they did" {
 
   expect client.pending() == [id] and client.retry(id) == (stamp(session, 5, 5), "pay 5")
   expect client.start("pay 6").0.sequence == 6
+}
+
+fn expect_reads_back<T: Bytes<bytes.Anywhere> + Json + Equal + Owned>(value: T) {
+  expect bytes.try_decode<T>(bytes.encode(value)) == value
+  expect json.try_decode<T>(json.encode(value)) == value
+}
+
+test "any stamp reads back from bytes and from JSON" (sent: Stamp) { expect_reads_back(sent) }
+
+test "any record reads back from bytes and from JSON" (record: Record<Text>) {
+  expect_reads_back(record)
+}
+
+test "any client record reads back from bytes and from JSON" (record: ClientRecord<Text>) {
+  expect_reads_back(record)
+}
+
+test "a stamp that acknowledges its own request can't be read" {
+  text = json.encode(stamp(session, 1, lowest_awaited: 1))
+  expect json.try_decode<Stamp>(text.replace(`"lowest_awaited":1`, `"lowest_awaited":2`)) is none
 }

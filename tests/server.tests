@@ -1,6 +1,4 @@
-import bytes
-import json
-import runonce { Acknowledgment, Record, Refusal, SessionId }
+import runonce { Acknowledgment, Refusal, SessionId }
 import ./helpers { Host, stamp }
 
 test "a saved result is replayed, and only for the same contents" {
@@ -103,9 +101,4 @@ test "each refusal says why in words" {
     "the session is unknown",
     "the request is too far ahead of the oldest one awaited",
   ]
-}
-
-test "a record reads back from bytes and from JSON" (record: Record<Text>) {
-  expect bytes.try_decode<Record<Text>>(bytes.encode(record)) == record
-  expect json.try_decode<Record<Text>>(json.encode(record)) == record
 }
