@@ -1,4 +1,4 @@
-// Runs a saving client beside a model that's written from the ticket, with plain lists, while its
+// Runs a saving client beside a model of the rules in NOTES.md, which uses plain lists, while its
 // records are saved, applied, withdrawn, compacted and lost in any order.
 import random
 import runonce { ClientRecord, RequestId, SavingClient, Sequence }
@@ -130,7 +130,8 @@ fn World.expect_agreement(self) {
   }
 }
 
-// The ticket's two rules that must hold, going only by what was sent and what was saved.
+// Going only by what was sent and what was saved: no number is stamped with two requests or after
+// it's acknowledged, and no saved start is acknowledged before its finish is saved.
 fn World.expect_no_harm(edit self) {
   @acknowledged = max(@acknowledged, @client.acknowledgment().lowest_awaited)
   for sequence in 1..=@next {
