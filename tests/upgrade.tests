@@ -218,7 +218,7 @@ test "records that hold first versions keep their form, and are read as first ve
 data UnmarkedCents { amount: Int }
 UnmarkedCents is Bytes, Json
 
-test "cents that were saved with no version are carried over as README.md says, and only once" {
+test "cents that were saved with no version are carried over as GUIDE.md says, and only once" {
   form = each(Form.all)
   var before = Ends<UnmarkedCents>.new(), old_logs = Logs { form }, logs = Logs { form }
   old_logs.save(before.pay(UnmarkedCents { amount: 700 }))
