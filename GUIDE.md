@@ -54,6 +54,16 @@ fn main() {
 ```
 It prints `1 pending`, `the server runs pay 5`, `1 pending`, `pay 5: paid` and `0 pending`.
 
+### Your part with a saving client
+- **Save each record in one transaction with your own changes, and then apply it.** After a restart, apply every saved record before you start or send a request.
+- **End every start and finish,** by applying its record or by calling `withdraw`. Until then it holds back the acknowledgment, so the server keeps every later result, and any window fills up.
+- **Withdraw only if nothing was saved.** If a save timed out, find out how it ended, or restart once it can no longer land.
+- **Save the session's id,** since a saving client keeps its session when it restarts. See that a replaced client's saves can't land later.
+- **Give each saving client fresh random bytes.** Two that share them can take each other's records for their own.
+
+Once its rebuild has ended, a saving client's snapshot has at most two records for each awaited request, one for each start under way, and one more. Its memory holds the same runs of numbers. Before that, each gap left by a start that was never saved costs one more.
+
+### The payer demo
 [demo/payer.stet](demo/payer.stet) makes a fixed list of deposits at the bank, with a real log and snapshots. Kill it at any moment and run it again, and it ends with 100 paid:
 
     stet build demo/payer.stet -o tmp/payer && tmp/payer tmp/payments
@@ -122,6 +132,8 @@ A retry can cross an upgrade, and to the server, other bytes are other contents.
 - **Keep the encoding,** as `Deposit.contents` does in [demo/bank.stet](demo/bank.stet). Write the first release's fields through a type that never changes. For a later field, add nothing while it has its default, and otherwise add its name and its value. Never leave a field out, or two different requests are taken for one. After a change of unit, write 500 cents just as $5 was written, and give a new form only to amounts that the old release couldn't hold.
 
 ## The calls
+`Stamp`, `Record` and the other types that you send or save can be written as bytes or JSON.
+
 | `Client<Request>` | What it does |
 |-|-|
 | `start(request)` | Numbers a request, keeps it, and returns its stamp. |
@@ -145,13 +157,16 @@ A retry can cross an upgrade, and to the server, other bytes are other contents.
 | `Server<Reply, Waiter>` | What it does |
 |-|-|
 | `Server.new(lease, random, window)` | Makes an empty server, which knows its own attempts by those 16 random bytes. The window is optional. |
-| `open_session(random)` | Returns a new session's id, and its record. |
+| `open_session(random)` | Returns a new session's id, whose token is those 16 random bytes, and its record. |
 | `begin(stamp, contents, waiter, now)` | Returns `:execute(attempt)`, `:wait`, `:replay(reply)` or `:refuse(why)`. |
 | `attempt.record(reply)` | Returns the record to save with the request's changes. |
-| `apply(record, now)` | Takes in a saved record, and returns any waiters to answer. |
+| `apply(record, now)` | Takes in a saved record, and returns any waiters to answer, oldest first. |
 | `abandon(attempt, now)` | Ends an attempt that saved nothing, and returns its waiters, who should retry. It changes nothing if the attempt has ended, or another Server cleared it. |
-| `keep_alive(acknowledgment, now)` | Renews a session, and may return a record. |
+| `keep_alive(acknowledgment, now)` | Renews a session, and returns a record if anything new is acknowledged. |
 | `expiry_records(now)` | Returns records that expire the sessions that have been idle for a lease, and have no request running. Call it from a timer. |
 | `snapshot()` | Returns records that can replace all those applied so far. |
 | `running_requests()` | Lists the running requests in the order that they were cleared, each with its session's `serial`, its `sequence`, `cleared_at` and `waiter_count`. Use it to see a stuck attempt. It holds no token, so it's safe to log. Entries can look alike, since two sessions may share a serial. |
 | `session_count()`, `result_count(session)` | Count open sessions and kept results. Nothing counts abandoned attempts. The package sets no limits but your window, so set your own if you don't trust your clients. |
+
+## Speed
+test/scale.stet runs a million requests and a million sessions, a million requests that all run at once, and a million behind a stuck one with a window. When it was measured, a 100-byte request took about 0.2 µs for both sides together, and about 1 µs with a million results awaited. Listing a million running requests took about 0.1 s, and they add nothing to a search for lapsed sessions. Rebuilding a saving client from a million shuffled records took about 0.5 s.
