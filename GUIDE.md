@@ -145,11 +145,11 @@ A retry can cross an upgrade, and to the server, other bytes are other contents.
 | `SavingClient<Request>` | What it does |
 |-|-|
 | `SavingClient.new(session, random)` | Makes an empty client, which knows its own records by those 16 random bytes. |
-| `start(request)` | Numbers a request, and returns its id and a record. It's awaited once that's applied. |
+| `start(request)` | Numbers a request, and returns its id and a record. It isn't awaited, and has no stamp, until that's applied. |
 | `retry(id)` | Returns the stamp and the request to send, the first time too. |
 | `finish(id)` | Returns an awaited request and a record. It's awaited until that's applied, but a second answer gets none. |
 | `apply(record)` | Takes in a saved record. It fails with `OtherSession`, and changes nothing, unless `record.session` is its own. |
-| `withdraw(record)` | Takes back a start or a finish that wasn't saved. It changes nothing if the record has been applied or withdrawn, or another client made it. |
+| `withdraw(record)` | Takes back a start or a finish that wasn't saved. It changes nothing if the record has been applied or withdrawn, or came from another client or a snapshot. |
 | `snapshot()` | Returns records that can replace all those applied so far. |
 | `end_rebuild()` | Says that every saved record has been applied, so that snapshots can forget the starts that were never saved. The first `start` does this too. |
 | `acknowledgment()`, `awaits(id)`, `pending()` | Work as a `Client`'s do. |

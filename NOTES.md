@@ -17,25 +17,20 @@
 14. The payer demo never reports success unless the bank's balance is what it paid.
 
 ## Other rules
-- There's one write for each request, so contents that are lost in a crash aren't remembered, and that number may then run with other contents.
-- An acknowledgment or an expiry counts once its record is saved and applied.
-- Any `begin`, `keep_alive` or applied record renews its session's lease, even if the request is refused. So a restart gives each session a whole lease: idle time doesn't count across restarts, and a server that always restarts within a lease never expires a session.
-- A session lapses when exactly one lease has passed. It can still be renewed until `expiry_records` names it, and after that the record expires it regardless.
-- The acknowledgment in a stamp is saved with that request's result. One in a duplicate, or in a refused or abandoned request, is ignored, since the next stamp repeats it.
-- Two sessions can share a serial, if a replaced Server's opening is saved late. They expire together, once both have lapsed.
-- A running request parks its duplicates even after it's acknowledged or its session expires. They're handed back when it ends, and its result isn't kept.
-- A client that gives up on a request acknowledges it. A copy that's still on its way may run, once, until that acknowledgment is applied.
-- An abandoned request's contents are remembered until it's acknowledged, its session expires or the server restarts, and no longer.
-- An abandoned request's retry has to be inside the window, like a new request. If it isn't, the abandoned contents are still remembered.
-- A saved record counts whatever the window is. So after a restart with a smaller one, a session may keep more results than that until they're acknowledged.
-- A release may add a reason for refusal, and then a program that matches every `Refusal` needs a new arm.
-- An attempt has no time limit.
-- The list of running requests includes those that are acknowledged or whose session has expired. Its order doesn't go by the times that were given.
+These are the ones that SPEC.md, README.md and its GUIDE.md don't give.
+
+- An acknowledgment counts once its record is saved and applied. The one in a stamp is saved with that request's result. One in a duplicate, or in a refused or abandoned request, is ignored, since the next stamp repeats it.
+- Any `begin`, `keep_alive` or applied record renews its own session's lease and no other, even if the request is refused, and so does abandoning a running attempt. Nothing shortens a lease.
+- A restart gives each session a whole lease. So idle time doesn't count across restarts, and a server that always restarts within a lease never expires a session.
+- A session lapses when exactly one lease has passed. It can still be renewed until `expiry_records` names it. After that the record expires it regardless, once it's saved and applied.
+- A new session's serial hasn't been handed out since the restart, and belongs to no open or expired session. So two sessions only share one if a replaced Server's opening is saved late.
 - A session whose opening was never saved may cost a record in each later snapshot.
-- A saving client's start or finish counts once its record is applied. Until then, a started request isn't pending and has no stamp, and a finished one is still awaited.
+- A running request parks its duplicates, and is in the list of running requests, even after it's acknowledged or its session expires. They're handed back when it ends, and its result isn't kept.
+- The order of the list of running requests doesn't go by the times that were given.
+- An abandoned request's contents are remembered until it's acknowledged, its session expires or the server restarts, and no longer. Its retry has to be inside the window, like a new request, and if it isn't, those contents are still remembered.
+- A release may add a reason for refusal, and then a program that matches every `Refusal` needs a new arm.
 - A saving client's lowest awaited number is the least of its awaited requests, its starts that are neither applied nor withdrawn, and one more than the highest number applied.
 - A withdrawn start is never sent, even if its record is then applied, and that client doesn't give out its number again. A rebuilt client goes on from the highest number saved, so it may.
-- Withdrawing changes nothing if the record has been applied or withdrawn, or came from another client or a snapshot.
-- A rebuild ends at `end_rebuild`, or else at the first `start`. Until then, a gap in the numbers may be a record that's yet to be applied, so each gap costs memory and a record in a snapshot. From then on, a gap is a start that was never saved, and a start that turns up in one is ignored.
+- Until a saving client's rebuild ends, a gap in its numbers may be a record that's yet to be applied. From then on, a gap is a start that was never saved, and a start that turns up in one is ignored.
 - The demo bank takes two deposits for the same only if all their fields are equal, whichever releases made them. So it doesn't build with a new field until `Deposit.contents` names it.
 - The payer demo compares its logs before and after each deposit. So if someone else's deposit passes for its pending one, it makes that one, and then stops.
