@@ -101,6 +101,8 @@ pub fn make_calls(edit server: Server<Text, Int>, take calls: List<Call>) {
 
   for at, call in take calls {
     invariant every id: SessionId { keeps_lease(old server, server, id) }
+
+    // Just the calls so far have closed anything.
     invariant every id: RequestId {
       server.is_closed(id)
         == ((old server).is_closed(id) or any earlier in (old calls)[..at] { earlier.closes(id) })

@@ -448,6 +448,7 @@ pub fn Server.snapshot(self) -> List<Record<Reply>> {
       }
     }
 
+    // No record says more than the server knows.
     invariant every record in records {
       every id: RequestId { record.agrees_with(self, id) }
     }
